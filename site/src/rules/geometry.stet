@@ -1,0 +1,57 @@
+// Points and lines on the map. All distances are in meters, with x to the east and y to the south.
+
+pub data Point { x: F64, y: F64 }
+pub Point is vector
+
+pub fn Point.new(x: F64, y: F64) -> Point { Point { x, y } }
+
+// The direction that is `angle` radians clockwise from east.
+pub fn heading(angle: F64) -> Point { Point(angle.cos(), angle.sin()) }
+
+pub fn Point.dot(self, other: Point) -> F64 { @x * other.x + @y * other.y }
+pub fn Point.length(self) -> F64 { @dot(self).sqrt() }
+pub fn Point.angle(self) -> F64 { @y.atan2(@x) }
+pub fn Point.distance(self, other: Point) -> F64 { (self - other).length() }
+pub fn Point.toward(self, other: Point, share: F64) -> Point { self + (other - self) * share }
+
+// A quarter turn clockwise.
+pub fn Point.across(self) -> Point { Point(-@y, @x) }
+
+// The same direction with a length of 1. Zero has no direction, and stays zero.
+pub fn Point.unit(self) -> Point {
+  length = @length()
+  if length == 0.0 { self } else { self / length }
+}
+
+// How far along the segment its nearest point is, from 0 to 1.
+pub fn Point.share_along(self, from: Point, to: Point) -> F64 {
+  span = to - from
+  squared = span.dot(span)
+  if squared == 0.0 { 0.0 } else { ((self - from).dot(span) / squared).clamp(0.0, 1.0) }
+}
+
+// The distance to the nearest of the points, which is infinite if there are none.
+pub fn Point.distance_to_any(self, points: [Point]) -> F64 {
+  var nearest = F64.infinity()
+  for point in points { nearest = min(nearest, @distance(point)) }
+  nearest
+}
+
+// How far along the line each of its points is.
+pub fn distances_along(line: [Point]) -> List<F64> {
+  var distances = List<F64>(), total = 0.0
+  for i, point in line {
+    if i > 0 { total += point.distance(line[i - 1]) }
+    distances.push(total)
+  }
+
+  distances
+}
+
+pub fn length_of(line: [Point]) -> F64 { distances_along(line).last() else 0.0 }
+
+// Even steps of at most `longest`, which leave out `from` and end at `to`.
+pub fn steps_between(from: Point, to: Point, longest: F64) -> List<Point> {
+  count = (from.distance(to) / longest).ceil().to_int_clamped(0, 10_000)
+  List.filled_by(count, i => from.toward(to, F64(i + 1) / F64(count)))
+}

@@ -1,0 +1,60 @@
+// The heights of the land. Contours, shading, streams and runoff are all read from one Ground.
+import ./geometry { Point }
+
+// The distance between neighboring survey posts.
+pub const post_spacing = 10.0
+
+pub type PostCount = Int where 2 <= it <= 1000
+
+// A grid of posts, each with a height in meters, row by row from the northwest corner.
+pub type Ground {
+  pub readonly columns: PostCount,
+  pub readonly rows: PostCount,
+  heights: List<F64>,
+}
+
+pub fn post_position(column: Int, row: Int) -> Point { Point(F64(column), F64(row)) * post_spacing }
+
+pub fn Ground.new(columns: PostCount, rows: PostCount, height: fn(Point) -> F64) -> Ground {
+  heights = List.filled_by(columns * rows, i => height(post_position(i % columns, i / columns)))
+  Ground { columns, rows, heights }
+}
+
+pub fn Ground.post(self, column: Int, row: Int) -> F64 { @heights[row * @columns + column] }
+pub fn Ground.lowest(self) -> F64 { @heights.min() else panic("a ground has posts") }
+pub fn Ground.highest(self) -> F64 { @heights.max() else panic("a ground has posts") }
+
+// The southeast corner, which is also the size of the ground.
+pub fn Ground.corner(self) -> Point { post_position(@columns - 1, @rows - 1) }
+
+// The distance to the nearest edge, which is negative for a point outside.
+pub fn Ground.depth_inside(self, point: Point) -> F64 {
+  corner = @corner()
+  min(min(point.x, corner.x - point.x), min(point.y, corner.y - point.y))
+}
+
+pub fn Ground.nearest_inside(self, point: Point) -> Point {
+  corner = @corner()
+  Point(point.x.clamp(0.0, corner.x), point.y.clamp(0.0, corner.y))
+}
+
+// Blends the four posts around the point. Beyond an edge, the ground keeps that edge's height.
+pub fn Ground.height_at(self, point: Point) -> F64 {
+  place = @nearest_inside(point) / post_spacing
+  column = place.x.floor().to_int_clamped(0, @columns - 2)
+  row = place.y.floor().to_int_clamped(0, @rows - 2)
+  eastward = place.x - F64(column)
+  north = blend(@post(column, row), @post(column + 1, row), eastward)
+  south = blend(@post(column, row + 1), @post(column + 1, row + 1), eastward)
+  blend(north, south, place.y - F64(row))
+}
+
+pub fn blend(from: F64, to: F64, share: F64) -> F64 { from + (to - from) * share }
+
+// Points straight downhill, and its length is the meters lost for each meter traveled.
+pub fn Ground.fall_at(self, point: Point) -> Point {
+  (east, south) = (Point(post_spacing / 2.0, 0), Point(0, post_spacing / 2.0))
+  eastward = @height_at(point - east) - @height_at(point + east)
+  southward = @height_at(point - south) - @height_at(point + south)
+  Point(eastward, southward) / post_spacing
+}
