@@ -1,0 +1,32 @@
+import ./ground { Ground }
+import ./samples { roof }
+
+expect beside(Point(100, 100), -3, 2) == Point(70, 120)
+
+test "a drop on an open slope is asked" {
+  expect ask(roof(), Point(600, 300))?.stream == :birch
+  expect ask(roof(), Point(400, 300))?.stream == :alder
+}
+
+test "a drop is refused within 30 m of the divide, and asked just beyond that" {
+  land = roof()
+  for x in [471.0, 490.0, 500.0, 510.0, 529.0] { expect ask(land, Point(x, 300)) is none }
+  for x in [468.0, 532.0] { expect ask(land, Point(x, 300)) is not none }
+}
+
+test "a drop is refused in a stream, or if it runs off the map" {
+  expect ask(roof(), Point(100, 300)) is none
+  expect ask(roof(), Point(600, 950)) is none
+}
+
+test "a drop is refused on the crest of a spur, though both sides feed the same stream" {
+  ground = Ground(101, 61, point => {
+    spur = max(0.0, 1.0 - (point.x - 500.0).abs() / 200.0)
+    0.02 * point.x + (point.y - 500.0).abs() * (0.2 + 0.1 * spur)
+  })
+
+  land = Land(ground, [Point(980, 500)])
+  expect neighbors_agree(land, Point(500, 100), :alder)
+  expect ask(land, Point(500, 100)) is none
+  expect ask(land, Point(560, 100)) is not none
+}

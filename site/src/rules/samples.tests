@@ -1,0 +1,27 @@
+// Simple lands whose answers can be worked out by hand.
+import ./geometry { Point }
+import ./ground { Ground }
+import ./land { Land }
+
+// A divide runs from north to south along x = 500, with `crest` giving its height above the
+// streams. Alder Brook runs south along x = 100, and Birch Creek along x = 900.
+fn between_streams(southward_fall: F64, crest: fn(Point) -> F64) -> Land {
+  ground = Ground(101, 101, point => {
+    from_divide = (point.x - 500.0).abs()
+    share = (400.0 - from_divide).abs() / 400.0
+    200.0 - southward_fall * point.y + share * crest(point)
+  })
+
+  Land(ground, [Point(100, 20), Point(900, 20)])
+}
+
+// A ridge like a roof. On its sides, water runs two meters outward for each meter south.
+pub fn roof() -> Land { between_streams(0.1, _ => 80.0) }
+
+// The divide dips to a saddle at about (500, 500).
+pub fn pass() -> Land {
+  between_streams(0.02, point => {
+    nearness = max(0.0, 1.0 - (point.x - 500.0).abs() / 400.0)
+    60.0 + nearness * (point.y - 490.0) * (point.y - 490.0) / 1000.0
+  })
+}
