@@ -58,3 +58,21 @@ pub fn Ground.fall_at(self, point: Point) -> Point {
   southward = @height_at(point - south) - @height_at(point + south)
   Point(eastward, southward) / post_spacing
 }
+
+// Averages each post with those near it, which rounds off sharp crests and valley floors.
+pub fn Ground.smoothed(self) -> Ground { @smoothed_along(1, 0).smoothed_along(0, 1) }
+
+fn Ground.smoothed_along(self, east: Int, south: Int) -> Ground {
+  heights = List.filled_by(@heights.size, i => {
+    var total = 0.0
+    for step in -3..4 {
+      column = (i % @columns + step * east).clamp(0, @columns - 1)
+      row = (i / @columns + step * south).clamp(0, @rows - 1)
+      total += @post(column, row) * F64(4 - step.abs()) / 16.0
+    }
+
+    total
+  })
+
+  Ground { columns: @columns, rows: @rows, heights }
+}

@@ -14,3 +14,8 @@ test "beyond an edge the ground keeps that edge's height" {
 }
 
 expect ramp().fall_at(Point(20, 10)) == Point(0.5, -0.25)
+
+test "smoothing lowers a spike, and leaves a plain slope as it was" {
+  spike = Ground(9, 9, point => point.x + if point == Point(40, 40) { 16.0 } else { 0.0 })
+  expect spike.smoothed().post(4, 4) == 41.0
+}

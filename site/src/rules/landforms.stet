@@ -54,6 +54,15 @@ pub fn summits_of(ground: Ground) -> List<Point> {
   })
 }
 
+// A hollow would trap water, and its contours would look just like a hill's.
+pub fn has_hollow(ground: Ground) -> Bool {
+  hollows = posts_where(ground, (column, row) => {
+    neighbors.all(step => is_higher(ground, column, row, step))
+  })
+
+  not hollows.is_empty()
+}
+
 pub fn saddles_of(ground: Ground) -> List<Saddle> {
   places = posts_where(ground, (column, row) => {
     turns_around(ground, column, row) >= 4
@@ -110,7 +119,7 @@ fn has_two_sides(rises: [F64]) -> Bool {
 }
 
 // The line through the saddle whose two ends are lowest.
-fn spill_at(ground: Ground, place: Point) -> Point {
+pub fn spill_at(ground: Ground, place: Point) -> Point {
   rises = rises_around(ground, place)
   half = ring.size / 2
   ring[List.filled_by(half, i => i).min_by(i => rises[i] + rises[i + half]) else 0]

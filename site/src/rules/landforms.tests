@@ -32,3 +32,6 @@ test "two hills have two summits, with a saddle between them" {
   expect saddle.place.distance(Point(250, 250)) <= 15.0
   expect saddle.spill.dot(Point(1, 1)).abs() < 0.01
 }
+
+expect has_hollow(Ground(9, 9, point => point.distance(Point(40, 40))))
+expect not has_hollow(roof().ground)

@@ -34,10 +34,13 @@ fn step_down(ground: Ground, here: Point) -> Point? {
   claim if result is some(next) { ground.height_at(next) < ground.height_at(here) }
 
   height = ground.height_at(here)
-  ahead = here + ground.fall_at(here).unit() * step_length
+  fall = ground.fall_at(here)
+
+  // Blending in the fall one step further on keeps the path from zigzagging along a valley floor.
+  ahead = here + (fall + ground.fall_at(here + fall.unit() * step_length)).unit() * step_length
   if ground.height_at(ahead) < height { return ahead }
 
-  // In a narrow valley, a step straight downhill can overshoot onto the far bank.
+  // In a narrow valley, that step can still overshoot onto the far bank.
   lowest = lowest_around(ground, here)
   if ground.height_at(lowest) < height { lowest } else { none }
 }
