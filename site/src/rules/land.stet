@@ -1,7 +1,8 @@
-// A map's ground together with the contours and streams that are read from it.
+// A map's ground together with the contours, streams and landforms that are read from it.
 import ./contours { Contour, contours_of }
 import ./geometry { Point }
 import ./ground { Ground, post_position, post_spacing }
+import ./landforms { Saddle, saddles_of, summits_of }
 import ./runoff { descends, path_from }
 
 // Water has reached a stream once it's about this near the middle of it.
@@ -20,6 +21,8 @@ pub type Land {
   pub readonly ground: Ground,
   pub readonly contours: List<Contour>,
   pub readonly courses: List<Course>,
+  pub readonly saddles: List<Saddle>,
+  pub readonly summits: List<Point>,
   // The stream that covers each post, row by row.
   wet_posts: List<Stream?>,
 }
@@ -37,7 +40,8 @@ pub fn Land.new(take ground: Ground, springs: [Point]) -> Land {
     courses.push(course)
   }
 
-  Land { contours: contours_of(ground), ground, courses, wet_posts }
+  (saddles, summits) = (saddles_of(ground), summits_of(ground))
+  Land { contours: contours_of(ground), ground, courses, saddles, summits, wet_posts }
 }
 
 fn soak(edit wet_posts: [Stream?], ground: Ground, point: Point, stream: Stream) {

@@ -1,5 +1,5 @@
 // Simple lands whose answers can be worked out by hand.
-import ./geometry { Point }
+import ./geometry { Point, steps_between }
 import ./ground { Ground }
 import ./land { Land }
 
@@ -24,4 +24,11 @@ pub fn pass() -> Land {
     nearness = max(0.0, 1.0 - (point.x - 500.0).abs() / 400.0)
     60.0 + nearness * (point.y - 490.0) * (point.y - 490.0) / 1000.0
   })
+}
+
+// A line through the corners, with a point at least every 5 m.
+pub fn line_through(corners: [Point]) -> List<Point> {
+  var line: List<Point> = [corners[0]]
+  for i in 1..corners.size { line.append(steps_between(corners[i - 1], corners[i], 5.0)) }
+  line
 }

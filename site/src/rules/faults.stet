@@ -1,0 +1,101 @@
+// What counts as a wrong turn. Each rule here looks at the tip of a line that's been drawn so far,
+// and so can't be swayed by anything that's drawn later.
+import ./geometry { Point, length_of }
+import ./ground { Ground }
+import ./landforms { Landform, Saddle, followed }
+import ./question { Question, leeway_after }
+
+pub table Fault  | landform: Landform {
+  climbs_hill    | :hill
+  climbs_valley  | :valley
+  climbs_ridge   | :ridge
+  follows_ridge  | :ridge
+  crosses_saddle | :saddle
+  leaves_valley  | :valley
+  cuts_across    | :hill
+}
+
+// A line may rise by half a contour interval, since a hand shakes and the contours show no less.
+const forgiven_climb = 5.0
+
+// Once a line has strayed anyway, this much of a rise is the reason.
+const telling_climb = 2.0
+
+// A wrong turn within this many meters of a saddle may be a misreading of it.
+const saddle_reach = 130.0
+
+// A line's direction is taken over this many meters, which is more than a wobble.
+const stride = 30.0
+
+// What's wrong with the line at its last point, if anything.
+pub fn fault_at_tip(question: Question, line: [Point]) -> Fault? {
+  require line.size >= 1
+  claim (result is none) == is_sound(question, line)
+
+  if is_sound(question, line) { none } else { diagnose(question, line) }
+}
+
+// The line's tip hasn't climbed, is near the model path, and isn't in a wrong stream.
+pub fn is_sound(question: Question, line: [Point]) -> Bool {
+  require line.size >= 1
+
+  tip = line[line.size - 1]
+  climb_at_tip(question.land.ground, line) <= forgiven_climb
+    and tip.distance_to_any(question.path) <= leeway_after(length_of(line))
+    and (question.land.stream_at(tip) else question.stream) == question.stream
+}
+
+// How far the line's last point is above its lowest.
+pub fn climb_at_tip(ground: Ground, line: [Point]) -> F64 {
+  require line.size >= 1
+
+  heights = line.map(point => ground.height_at(point))
+  heights[heights.size - 1] - (heights.min() else panic("the line has a point"))
+}
+
+fn diagnose(question: Question, line: [Point]) -> Fault {
+  require line.size >= 1
+
+  ground = question.land.ground
+  tip = line[line.size - 1]
+  behind = line.last_where(point => point.distance(tip) >= stride) else line[0]
+  direction = (tip - behind).unit()
+  if question.land.saddles.any(saddle => heads_over(saddle, question.path, tip, direction)) {
+    return :crosses_saddle
+  }
+
+  has_climbed = climb_at_tip(ground, line) > telling_climb
+  name_fault(has_climbed, followed(ground, tip, direction), left_behind(question, line))
+}
+
+table name_fault(has_climbed: Bool, following: Landform, left: Landform) -> Fault {
+  true  | :ridge  | _       => :climbs_ridge
+  true  | :valley | _       => :climbs_valley
+  false | :ridge  | _       => :follows_ridge
+  _     | _       | :valley => :leaves_valley
+  true  | _       | _       => :climbs_hill
+  false | _       | _       => :cuts_across
+}
+
+// Whether the line is making for the side of the saddle that the water doesn't take.
+fn heads_over(saddle: Saddle, water: [Point], tip: Point, direction: Point) -> Bool {
+  if tip.distance(saddle.place) > saddle_reach { return false }
+  exit = water.last_where(point => point.distance(saddle.place) <= saddle_reach) else return false
+  wrong_way = saddle.spill * -saddle.side_of(exit).sign()
+  is_over = (tip - saddle.place).dot(wrong_way) > 0.0
+  is_aimed_at_it = direction.dot((saddle.place - tip).unit()) > 0.7
+  direction.dot(wrong_way) > 0.3
+    and (is_over or is_aimed_at_it or tip.distance(saddle.place) < 50.0)
+}
+
+// The position in the line of its last point that's still on the model path.
+pub fn parting(question: Question, line: [Point]) -> Size {
+  line.find_last_where(point => point.distance_to_any(question.path) <= stride / 2.0) else 0
+}
+
+// The landform that the water was following where the line parted from it.
+fn left_behind(question: Question, line: [Point]) -> Landform {
+  parted = line[parting(question, line)]
+  water = question.path.min_by(point => point.distance(parted)) else question.drop
+  followed(question.land.ground, water, question.land.ground.fall_at(water).unit())
+}

@@ -1,0 +1,57 @@
+import ./land { Land }
+import ./question { ask }
+import ./samples { line_through, pass, roof }
+
+// Judges a line that starts at the drop, and gives its fault and where that was found.
+fn blame(land: Land, corners: [Point]) -> (Fault, Point)? {
+  line = line_through(corners)
+  turn = try first_wrong_turn(ask(land, corners[0]) else panic("the drop is fair"), line)
+  (turn.fault, Point(line[turn.at].x.round(), line[turn.at].y.round()))
+}
+
+fn fault_of(land: Land, corners: [Point]) -> Fault? { blame(land, corners).map(found => found.0) }
+
+test "a line down the slope passes, even if it wobbles" {
+  expect blame(roof(), [Point(600, 300), Point(890, 445)]) is none
+  expect blame(roof(), [Point(600, 300), Point(590, 310), Point(700, 325), Point(890, 480)]) is none
+}
+
+test "a line that turns back up the water's own path is caught once it has climbed 5 m" {
+  // The slope is 0.2 eastward, so the first point that's more than 5 m up is 30 m back.
+  found = blame(roof(), [Point(600, 300), Point(801, 400), Point(701, 400)]) else panic("it climbs")
+  expect found.0 == :climbs_hill and 771.0 <= found.1.x <= 776.0
+}
+
+test "a line along the crest follows a ridge, or climbs it" {
+  expect fault_of(roof(), [Point(535, 300), Point(510, 600)]) == :follows_ridge
+  expect fault_of(roof(), [Point(535, 300), Point(530, 100)]) == :climbs_ridge
+}
+
+test "a line that falls, but not square to the contours, cuts across the slope" {
+  // After 50 m it's 44.7 m from the water's path, and the leeway there is 43.3 m.
+  expect blame(roof(), [Point(700, 300), Point(700, 600)]) == (Fault.cuts_across, Point(700, 350))
+}
+
+test "a line over a saddle is blamed on the saddle, whether it comes from above or below" {
+  expect fault_of(pass(), [Point(545, 420), Point(500, 500), Point(110, 520)]) == :crosses_saddle
+  expect fault_of(pass(), [Point(570, 500), Point(110, 500)]) == :crosses_saddle
+}
+
+test "a line near a saddle isn't blamed on it if it doesn't head over it" {
+  expect fault_of(pass(), [Point(570, 500), Point(890, 530)]) is none
+
+  // This one is out of its leeway after 50 m, when it has risen by only a meter.
+  expect fault_of(pass(), [Point(590, 500), Point(590, 800)]) == :cuts_across
+}
+
+test "a line that goes up a dry valley, or out of it, is blamed on the valley" {
+  dry = Land(roof().ground, [Point(100, 20), Point(900, 700)])
+  expect fault_of(dry, [Point(900, 300), Point(900, 100)]) == :climbs_valley
+  expect fault_of(dry, [Point(900, 300), Point(900, 400), Point(700, 420)]) == :leaves_valley
+}
+
+test "a line with two wrong turns is blamed on whichever came first" {
+  drop = Point(535, 300)
+  expect fault_of(roof(), [drop, Point(510, 600), Point(510, 100)]) == :follows_ridge
+  expect fault_of(roof(), [drop, Point(530, 100), Point(510, 600)]) == :climbs_ridge
+}
