@@ -1,0 +1,38 @@
+// The outcome of an attempt, whether it was drawn or picked.
+import ./detour { easiest_way }
+import ./geometry { Point }
+import ./judge { WrongTurn, first_wrong_turn }
+import ./land { Stream }
+import ./landforms { Landform }
+import ./question { Question }
+import ./sketch { Sketch }
+
+pub type Task = draw | pick
+
+pub data Verdict { task: Task, line: List<Point>, reached: Stream, wrong_turn: WrongTurn? }
+
+// The one landform that the attempt is blamed on, or none if it was right.
+pub fn Verdict.misread(self) -> Landform? { @wrong_turn.map(turn => turn.fault.landform) }
+
+// A line that hasn't reached a stream isn't an answer yet.
+pub fn judge_sketch(question: Question, sketch: Sketch) -> Verdict? {
+  claim (result is none) == (sketch.reached is none)
+  claim if result is some(verdict) {
+    verdict.wrong_turn == first_wrong_turn(question, sketch.line)
+  }
+
+  reached = try sketch.reached
+  wrong_turn = first_wrong_turn(question, sketch.line)
+  Verdict { task: :draw, line: sketch.line, reached, wrong_turn }
+}
+
+pub fn judge_pick(question: Question, stream: Stream) -> Verdict {
+  claim (result.wrong_turn is none) == (stream == question.stream)
+
+  if stream == question.stream {
+    return Verdict { task: :pick, line: [], reached: stream, wrong_turn: none }
+  }
+
+  line = easiest_way(question.land, question.drop, stream)
+  Verdict { task: :pick, line, reached: stream, wrong_turn: first_wrong_turn(question, line) }
+}
