@@ -1,10 +1,12 @@
 // Recognizes landforms from the heights alone, so a ridge that the generator made by accident
 // counts as much as one that it meant.
+import json { Json }
 import math { tau }
 import ./geometry { Point, heading }
 import ./ground { Ground, post_position }
 
 pub type Landform = hill | valley | ridge | saddle
+pub Landform is Json
 
 // A crest or a valley floor is told by the ground this far to each side, which has to be at least
 // `least_bend` meters lower or higher.
