@@ -1,0 +1,93 @@
+// Deals the next map: ground that's shaped by the trainee's progress, and a drop on its focus.
+import random { Rng }
+import ./chance { somewhere }
+import ./geometry { Point, length_of }
+import ./ground { Ground }
+import ./land { Course, Land }
+import ./landforms { Landform, followed }
+import ./progress { Progress }
+import ./question { Question, ask }
+import ./terrain { Recipe, invent, map_size }
+import ./verdict { Task }
+
+// On flatter ground than this, the contours are too far apart to show which way a drop sets off.
+const least_slope = 0.12
+
+pub data Round { number: Int, focus: Landform, shading: Int, task: Task, question: Question }
+
+pub fn deal(progress: Progress) -> Round {
+  claim result.focus == progress.focus and result.shading == progress.shading(progress.focus)
+
+  number = progress.answered + 1
+  focus = progress.focus
+  task: Task = if number % 3 == 0 { :pick } else { :draw }
+  var rng = random.stream(progress.seed, number)
+
+  // Most lands are fit, and have a fair drop, so this seldom takes more than a few tries.
+  loop {
+    land = invent(edit rng, recipe_for(progress)) else continue
+    question = place_drop(edit rng, land, focus, task) else continue
+    return Round { number, focus, shading: progress.shading(focus), task, question }
+  }
+}
+
+fn recipe_for(progress: Progress) -> Recipe {
+  Recipe {
+    hills: progress.extra(:hill),
+    valleys: 3 + progress.extra(:valley) * 3 / 2,
+    ridges: 1 + progress.extra(:ridge),
+    saddles: progress.extra(:saddle),
+  }
+}
+
+// Of the drops that suit the focus, this takes the fair one that's hardest to guess.
+fn place_drop(edit rng: Rng, land: Land, focus: Landform, task: Task) -> Question? {
+  var runs = List<Course>()
+  for _ in 0..600 {
+    drop = somewhere(edit rng, map_size, 130)
+    if land.ground.fall_at(drop).length() < least_slope or not is_beside(land, drop, focus) {
+      continue
+    }
+
+    run = land.run_from(drop) else continue
+    if is_worth_tracing(land.ground, run.path, focus) { runs.push(run) }
+    if runs.size == 24 { break }
+  }
+
+  runs.sort_by(run => if task == :draw { straightness(run.path) } else { obviousness(land, run) })
+  for run in runs {
+    if ask(land, run.path[0]) is some(question) { return question }
+  }
+
+  none
+}
+
+fn straightness(path: [Point]) -> F64 { path[0].distance(path[path.size - 1]) / length_of(path) }
+
+// How many times further the drop is from the nearest wrong stream than from its own.
+fn obviousness(land: Land, run: Course) -> F64 {
+  own = land.courses.filter(course => course.stream == run.stream).flat_map(course => course.path)
+  wrong = land.courses.filter(course => course.stream != run.stream).flat_map(course => course.path)
+  run.path[0].distance_to_any(wrong) / run.path[0].distance_to_any(own)
+}
+
+// A valley matters further down the path, so a drop for one may fall anywhere.
+fn is_beside(land: Land, drop: Point, focus: Landform) -> Bool {
+  match focus {
+    :hill => drop.distance_to_any(land.summits) < 130.0
+    :saddle => land.saddles.any(saddle => saddle.place.distance(drop) < 100.0)
+    :ridge => runs_along(land.ground, drop - land.ground.fall_at(drop).unit() * 40.0, :ridge)
+    :valley => true
+  }
+}
+
+fn is_worth_tracing(ground: Ground, path: [Point], focus: Landform) -> Bool {
+  250.0 < length_of(path) < 750.0
+    and path.all(point => ground.depth_inside(point) > 60.0)
+    and (focus != :valley
+      or path.count(point => runs_along(ground, point, :valley)) > path.size / 2)
+}
+
+fn runs_along(ground: Ground, point: Point, landform: Landform) -> Bool {
+  followed(ground, point, ground.fall_at(point).unit()) == landform
+}

@@ -1,0 +1,93 @@
+import math { tau }
+import ./chance { between }
+import ./geometry { distances_along, heading, steps_between }
+import ./progress { Skill }
+import ./runoff { path_from }
+import ./sketch { Sketch }
+import ./verdict { judge_pick, judge_sketch }
+
+test "each landform's extras go to its own part of the recipe" {
+  progress = Progress { seed: 1, focus: :saddle, saddle: Skill { trouble: 2 } }
+  expect recipe_for(progress) == Recipe { hills: 0, valleys: 3, ridges: 1, saddles: 6 }
+  mixed = Progress {
+    ..progress,
+    focus: :valley,
+    ridge: Skill { trouble: 2 },
+    hill: Skill { trouble: 1 },
+  }
+
+  expect recipe_for(mixed) == Recipe { hills: 1, valleys: 6, ridges: 3, saddles: 2 }
+}
+
+// Every twelve seeds cover each focus with each amount of trouble.
+fn sample_round(seed: Int) -> Round {
+  skill = Skill { trouble: seed.floor_mod(3) }
+  focus = Landform.all[seed.floor_mod(4)]
+  deal(Progress { seed: u32(seed), focus, hill: skill, valley: skill, ridge: skill, saddle: skill })
+}
+
+// The most that the ground rises anywhere along the path, between its points as well as at them.
+fn worst_rise(ground: Ground, path: [Point]) -> F64 {
+  var lowest = ground.height_at(path[0]), worst = 0.0
+  for i in 1..path.size {
+    for point in steps_between(path[i - 1], path[i], 0.5) {
+      lowest = min(lowest, ground.height_at(point))
+      worst = max(worst, ground.height_at(point) - lowest)
+    }
+  }
+
+  worst
+}
+
+// Follows the water on down its stream, while swaying 6 m to each side.
+fn shaky_tracing(question: Question) -> Sketch {
+  var sketch = Sketch(question.drop)
+  water = path_from(question.land.ground, question.drop)
+  for i, traveled in distances_along(water) {
+    sideways = question.land.ground.fall_at(water[i]).unit().across()
+    sketch.draw_to(question.land, water[i] + sideways * 6.0 * (traveled / 15.0).sin())
+  }
+
+  sketch
+}
+
+test "a dealt question is fair" {
+  set_time_limit(3m)
+  seed = each(0..48)
+  question = sample_round(seed).question
+  expect worst_rise(question.land.ground, question.path) < 0.1
+
+  // The proof covers a grid around the drop, and this tries points between those.
+  var rng = random.new(seed)
+  for _ in 0..60 {
+    nearby = question.drop + heading(between(edit rng, 0, tau)) * between(edit rng, 0, 30)
+    expect question.land.drains_to(nearby) == question.stream
+  }
+
+  verdict = judge_sketch(question, shaky_tracing(question)) else panic("it reaches a stream")
+  expect verdict.wrong_turn is none
+  for course in question.land.courses {
+    is_blamed = judge_pick(question, course.stream).misread() is not none
+    expect is_blamed == (course.stream != question.stream)
+  }
+}
+
+test "the same progress deals the same map, and an answer brings a new one" {
+  progress = Progress { seed: 5 }
+  expect deal(progress).question.path == deal(progress).question.path
+  expect deal(Progress { ..progress, answered: 1 }).question.drop != deal(progress).question.drop
+}
+
+test "when she's asked to pick, the nearest stream is sometimes right and sometimes wrong" {
+  set_time_limit(2m)
+  questions = List.filled_by(16, i => {
+    deal(Progress { seed: u32(i), answered: 2, focus: Landform.all[i % 4] }).question
+  })
+
+  nearest_is_right = questions.count(question => {
+    nearest = question.land.courses.min_by(course => question.drop.distance_to_any(course.path))
+    nearest?.stream == question.stream
+  })
+
+  expect 3 <= nearest_is_right <= 12
+}
