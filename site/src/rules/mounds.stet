@@ -34,7 +34,7 @@ pub fn Mounds.add_hill(edit self, edit rng: Rng) {
   top = @open_site(edit rng)
   radius = between(edit rng, 140, 180)
   to = top + Point(between(edit rng, -25, 25), 15)
-  @mounds.push(Mound { from: top, to, radius, height: radius * 0.26 })
+  @mounds.push(Mound { from: top, to, radius, height: radius * 0.32 })
 }
 
 // A spur, which runs down a steep slope from high ground toward a valley.

@@ -1,0 +1,36 @@
+.board {
+  position: relative;
+  aspect-ratio: 4 / 3;
+  overflow: clip;
+  background: var(--paper);
+  border-radius: 3px;
+  box-shadow: 0 10px 30px -12px rgb(40 30 10 / 0.45);
+  user-select: none;
+}
+
+/* The frame also hides the edges along which the contours' rings are closed. */
+.board::after {
+  content: "";
+  position: absolute;
+  inset: 0;
+  border: 2px solid var(--ink);
+  border-radius: inherit;
+  pointer-events: none;
+}
+
+.layers, .layers > :global(:is(svg, canvas)) { position: absolute; inset: 0; width: 100%; height: 100% }
+
+/* On its own layer, the line can change without the contours being painted again. */
+#map { will-change: opacity }
+
+.drop path { fill: var(--runoff); stroke: white; stroke-width: 4; scale: var(--boost) }
+.ripple { fill: none; stroke: var(--runoff); stroke-width: 3 }
+
+@media (prefers-reduced-motion: no-preference) {
+  .ripple { animation: ripple 2.2s ease-out infinite }
+}
+
+@keyframes ripple {
+  from { scale: 0.7 }
+  to { scale: calc(2.4 * var(--boost)); opacity: 0 }
+}
