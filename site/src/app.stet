@@ -1,4 +1,5 @@
 import ./views/board { Board }
+import ./views/map_bar { MapBar }
 
 view Page() {
   <div class="page">
@@ -7,7 +8,10 @@ view Page() {
       <p class="muted wide-only">"A drill in reading contours"</p>
     </header>
     <main>
-      <section class="map-sheet"><Board/></section>
+      <div>
+        <Board/>
+        <MapBar/>
+      </div>
     </main>
   </div>
 }

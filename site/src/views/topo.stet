@@ -1,14 +1,28 @@
 // The printed map: everything on it that doesn't change while a question is answered.
 import ../rules/contours { Contour }
+import ../rules/geometry { Point }
 import ../rules/land { Course, bank_width }
+import ../rules/lettering
 import ../rules/question { Question }
 import ../rules/terrain { map_size }
 import ./svg
 
 pub view Topo(question: Question) {
+  land = question.land
+
   <svg class="topo" viewBox="0 0 {map_size.x} {map_size.y}" aria-hidden="true">
-    <Contours contours={question.land.contours}/>
-    for course in question.land.courses { <Stream course={course}/> }
+    <Contours contours={land.contours}/>
+    for i, label in lettering.height_labels(land, question.drop) key i {
+      <text class="height" transform="{svg.moved_to(label.place)} rotate({label.degrees})">
+        {label.level}
+      </text>
+    }
+    for i, top in lettering.marked_summits(land, question.drop) key i {
+      <Summit place={top} height={land.ground.height_at(top)}/>
+    }
+    for course in land.courses {
+      <Stream course={course} name_place={lettering.name_place(land.ground, course)}/>
+    }
   </svg>
 }
 
@@ -18,7 +32,20 @@ pub view Contours(contours: [Contour]) {
   }
 }
 
-view Stream(course: Course) {
+// The height is rounded down, so that it never names a contour that the summit doesn't reach.
+view Summit(place: Point, height: F64) {
+  <g class="summit" transform={svg.moved_to(place)}>
+    <path d="M0,-8L8,6H-8Z"/>
+    <text y="-1em">{height.floor().to_fixed(0)}</text>
+  </g>
+}
+
+view Stream(course: Course, name_place: Point) {
   <polyline class="banks" points={svg.points(course.path)} stroke-width={2.0 * bank_width}/>
   <polyline class="stream" points={svg.points(course.path)}/>
+  <g class="name" transform={svg.moved_to(name_place)}>
+    <circle r="23"/>
+    <text class="letter">{course.stream.letter}</text>
+    <text class="title" y="-1.45em">{course.stream.title}</text>
+  </g>
 }
