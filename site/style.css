@@ -39,6 +39,9 @@ svg { stroke-linecap: round; stroke-linejoin: round }
   align-items: start;
 }
 
+.task { --gap: 0.75rem }
+.task h2 { font-size: 1.4rem; line-height: 1.2; outline: none }
+
 @media (max-width: 56rem) {
   .page > main { grid-template-columns: minmax(0, 1fr); gap: 0.75rem }
 }

@@ -1,3 +1,4 @@
+import ./views/asking { Asking }
 import ./views/board { Board }
 import ./views/map_bar { MapBar }
 
@@ -12,6 +13,9 @@ view Page() {
         <Board/>
         <MapBar/>
       </div>
+      <aside class="stack">
+        <div class="card stack task"><Asking/></div>
+      </aside>
     </main>
   </div>
 }

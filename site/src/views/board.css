@@ -23,6 +23,12 @@
 /* On its own layer, the line can change without the contours being painted again. */
 #map { will-change: opacity }
 
+#map.drawing { cursor: crosshair; touch-action: none }
+
+.pen-line { fill: none; stroke: var(--ink); stroke-width: calc(6px * var(--boost)) }
+.pen-tip { fill: white; stroke: var(--ink); stroke-width: calc(4px * var(--boost)) }
+.pen-tip.arrived { fill: var(--ink) }
+
 .drop path { fill: var(--runoff); stroke: white; stroke-width: 4; scale: var(--boost) }
 .ripple { fill: none; stroke: var(--runoff); stroke-width: 3 }
 

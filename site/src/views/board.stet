@@ -1,4 +1,4 @@
-// The map that the trainee works on.
+// The map that the trainee works on, and the pen that she draws with.
 import ../drill
 import ../rules/geometry { Point }
 import ../rules/terrain { map_size }
@@ -6,18 +6,76 @@ import ./shading { Shading }
 import ./svg
 import ./topo { Topo }
 
+// The pointer that holds the pen, and how far the pen's tip is from it.
+data Grip { pointer: Int, offset: Point }
+
+fn meters_per_pixel(event: PointerEvent) -> F64 { map_size.x / event.width }
+fn place_of(event: PointerEvent) -> Point { Point(event.x, event.y) * meters_per_pixel(event) }
+
+// A press near the end of the line picks that end up where it is. Otherwise a finger that landed a
+// little uphill of the drop would be blamed for climbing.
+fn grip_for(event: PointerEvent, tip: Point) -> Grip {
+  reach = meters_per_pixel(event) * if event.touch { 24.0 } else { 14.0 }
+  offset = tip - place_of(event)
+  Grip { pointer: event.id, offset: if offset.length() <= reach { offset } else { Point(0, 0) } }
+}
+
 pub view Board() {
   live question = drill.round.question
+  var grip: Grip? = none
+
+  fn press(event: PointerEvent) {
+    is_second_finger = @grip is some(grip) and grip.pointer != event.id
+    if event.button != 0 or is_second_finger { return }
+    @grip = grip_for(event, drill.sketch.tip())
+    drag(event)
+  }
+
+  fn drag(event: PointerEvent) {
+    if @grip is some(grip) and grip.pointer == event.id {
+      drill.draw_to(place_of(event) + grip.offset)
+    }
+  }
+
+  fn release(event: PointerEvent) {
+    if @grip?.pointer != event.id { return }
+    @grip = none
+    drill.lift_pen()
+  }
 
   <div class="board">
     <div class="layers">
       <Shading ground={@question.land.ground} percent={drill.round.shading}/>
       <Topo question={@question}/>
-      <svg id="map" viewBox="0 0 {map_size.x} {map_size.y}" role="img" aria-label="Contour map">
+      <svg
+        id="map"
+        viewBox="0 0 {map_size.x} {map_size.y}"
+        role="img"
+        aria-label="Contour map"
+        class="drawing"
+        on.pointerdown={press(event)}
+        on.pointermove={drag(event)}
+        on.pointerup={release(event)}
+        on.pointercancel={release(event)}
+      >
+        <PenLine/>
         <Raindrop place={@question.drop}/>
       </svg>
     </div>
   </div>
+}
+
+view PenLine() {
+  tip = drill.sketch.tip()
+
+  <polyline class="pen-line" points={svg.points(drill.sketch.line)}/>
+  <circle
+    class="pen-tip"
+    class.arrived={drill.sketch.reached is not none}
+    cx={tip.x}
+    cy={tip.y}
+    r="10"
+  />
 }
 
 view Raindrop(place: Point) {

@@ -1,0 +1,48 @@
+// Steps that the page tests share. A test deals the page's map for itself, to know the answers.
+import json
+import test_tabs { BrowserTab, css, open_blank_tab }
+import ./rules/geometry { Point }
+import ./rules/progress { Progress }
+import ./rules/question { Question }
+import ./rules/round { deal }
+
+pub const novice = Progress { seed: 3 }
+
+pub fn map() -> Text { css("#map") }
+
+pub fn open_drill(progress: Progress) -> (BrowserTab, Question) {
+  tab = open_blank_tab()
+  tab.store(:local, "progress", json.encode(progress))
+  tab.visit("/")
+  (tab, deal(progress).question)
+}
+
+pub fn drag_through(tab: BrowserTab, points: [Point]) {
+  tab.point_at(map(), points[0].x, points[0].y)
+  tab.pointer_down()
+  for point in points[1..] { tab.point_at(map(), point.x, point.y) }
+  tab.pointer_up()
+}
+
+// Drags along the water's own path, and a little way into the stream.
+pub fn trace_water(tab: BrowserTab, question: Question) {
+  path = question.path
+  beyond = path[path.size - 2].toward(path[path.size - 1], 3.0)
+  drag_through(tab, List.filled_by(path.size.ceil_div(6), i => path[i * 6]) + [beyond])
+}
+
+pub fn parse_points(text: Str) -> List<Point> {
+  text.words().list().map(pair => {
+    (x, some(y)) = pair.cut(',') else panic("a point has a comma")
+    Point(x.to_float() else panic("x is a number"), y.to_float() else panic("y is a number"))
+  })
+}
+
+// The points of the polyline that the selector matches.
+pub fn drawn(tab: BrowserTab, selector: Str) -> List<Point> {
+  parse_points(tab.attribute(css(selector), "points") else panic("it's a polyline"))
+}
+
+pub fn pen_tip(tab: BrowserTab) -> Point {
+  drawn(tab, ".pen-line").last() else panic("it has a point")
+}

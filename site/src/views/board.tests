@@ -1,0 +1,51 @@
+import test_tabs
+import ../helpers { drag_through, drawn, map, novice, open_drill, pen_tip, trace_water }
+
+with test_tabs
+
+test "a line can be drawn in strokes, undone and cleared, and is ready only at a stream" {
+  set_time_limit(2m)
+  (tab, question) = open_drill(novice)
+  drop = question.drop
+  expect tab.is_disabled("Undo") and tab.is_disabled("Clear")
+
+  drag_through(tab, [drop, drop + Point(60, 0)])
+  drag_through(tab, [drop + Point(60, 80)])
+  expect pen_tip(tab).distance(drop + Point(60, 80)) < 3.0
+  expect tab.is_disabled("Let it rain")
+  tab.click("Undo")
+  expect pen_tip(tab).distance(drop + Point(60, 0)) < 3.0
+  tab.click("Clear")
+  expect drawn(tab, ".pen-line").size == 1
+
+  trace_water(tab, question)
+  expect tab.is_enabled("Let it rain")
+  tab.click("Undo")
+  expect tab.is_disabled("Let it rain")
+}
+
+test "a press just beside the drop starts at the drop, and hovering draws nothing" {
+  set_time_limit(2m)
+  (tab, question) = open_drill(novice)
+  drag_through(tab, [question.drop + Point(0, 20), question.drop + Point(70, 20)])
+  tab.point_at(map(), 100, 100)
+  tab.right_click(map())
+  expect pen_tip(tab).distance(question.drop + Point(70, 0)) < 3.0
+}
+
+test "a second finger doesn't draw, and an interrupted stroke can be carried on" {
+  set_time_limit(2m)
+  (tab, question) = open_drill(novice)
+  (x, y) = (question.drop.x, question.drop.y)
+  tab.finger_down(map(), x, y)
+  tab.finger_down(map(), 100, 100, finger: 2)
+  tab.finger_move(map(), 200, 100, finger: 2)
+  tab.finger_up(finger: 2)
+  tab.finger_move(map(), x + 80.0, y)
+  tab.cancel_touch()
+  expect drawn(tab, ".pen-line").all(point => point.y.is_near(y, 3.0))
+  tab.finger_down(map(), x + 80.0, y)
+  tab.finger_move(map(), x + 80.0, y + 80.0)
+  tab.finger_up()
+  expect pen_tip(tab).distance(Point(x + 80.0, y + 80.0)) < 5.0
+}
