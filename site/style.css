@@ -40,7 +40,7 @@ svg { stroke-linecap: round; stroke-linejoin: round }
 }
 
 .task { --gap: 0.75rem }
-.task h2 { font-size: 1.4rem; line-height: 1.2; outline: none }
+.task h2 { font: 700 1.45rem / 1.15 var(--font-heading); outline: none }
 
 @media (max-width: 56rem) {
   .page > main { grid-template-columns: minmax(0, 1fr); gap: 0.75rem }

@@ -1,6 +1,8 @@
+import ./drill
 import ./views/asking { Asking }
 import ./views/board { Board }
 import ./views/map_bar { MapBar }
+import ./views/outcome { Outcome }
 
 view Page() {
   <div class="page">
@@ -10,11 +12,17 @@ view Page() {
     </header>
     <main>
       <div>
-        <Board/>
+        <Board key={drill.rounds_started}/>
         <MapBar/>
       </div>
       <aside class="stack">
-        <div class="card stack task"><Asking/></div>
+        <div class="card stack task">
+          if drill.verdict is some(verdict) {
+            <Outcome question={drill.round.question} verdict={verdict}/>
+          } else {
+            <Asking/>
+          }
+        </div>
       </aside>
     </main>
   </div>

@@ -4,16 +4,51 @@ import ./rules/geometry { Point }
 import ./rules/progress { Progress }
 import ./rules/round { deal }
 import ./rules/sketch { Sketch }
+import ./rules/verdict { Verdict, judge_sketch }
 
 fn beginner() -> Progress { Progress { seed: u32(Random.below(1_000_000_000)) } }
 
 var newcomer = beginner()
-live saved = storage.slot("progress", @newcomer)
 
-pub var round = deal(@saved.value)
+// Once another tab has answered this map, it mustn't be answered again here.
+live saved =
+  storage.slot("progress", @newcomer, on.outside_change: if @verdict is none { start_round() })
+
+pub live progress = @saved.value
+
+pub var round = deal(@progress)
 pub var sketch = Sketch(@round.question.drop)
+pub var verdict: Verdict? = none
+
+// Views use this as a key, to start afresh with each map.
+pub var rounds_started = 0
+
+fn start_round() {
+  @round = deal(@progress)
+  @sketch = Sketch(@round.question.drop)
+  @verdict = none
+  @rounds_started += 1
+}
+
+pub fn next_map() {
+  if @verdict is not none { start_round() }
+}
 
 pub fn draw_to(target: Point) { @sketch.draw_to(@round.question.land, target) }
 pub fn lift_pen() { @sketch.lift() }
 pub fn undo() { @sketch.undo() }
 pub fn clear() { @sketch = Sketch(@round.question.drop) }
+
+pub fn submit_line() { settle(judge_sketch(@round.question, @sketch) else return) }
+
+// Each map takes one answer.
+fn settle(take outcome: Verdict) {
+  if @verdict is not none { return }
+  misread = outcome.misread()
+  @verdict = outcome
+  @saved.change(it => if misread is some(landform) {
+    it.record_misread(landform)
+  } else {
+    it.record_right()
+  })
+}

@@ -31,6 +31,12 @@ pub fn trace_water(tab: BrowserTab, question: Question) {
   drag_through(tab, List.filled_by(path.size.ceil_div(6), i => path[i * 6]) + [beyond])
 }
 
+// Drags 60 m straight uphill, and from there to the water's stream.
+pub fn trace_uphill(tab: BrowserTab, question: Question) {
+  uphill = question.drop - question.land.ground.fall_at(question.drop).unit() * 60.0
+  drag_through(tab, [question.drop, uphill, question.land.courses[Int(question.stream)].path[9]])
+}
+
 pub fn parse_points(text: Str) -> List<Point> {
   text.words().list().map(pair => {
     (x, some(y)) = pair.cut(',') else panic("a point has a comma")

@@ -60,11 +60,14 @@ fn diagnose(question: Question, line: [Point]) -> Fault {
   tip = line[line.size - 1]
   behind = line.last_where(point => point.distance(tip) >= stride) else line[0]
   direction = (tip - behind).unit()
-  if question.land.saddles.any(saddle => heads_over(saddle, question.path, tip, direction)) {
-    return :crosses_saddle
+  has_climbed = climb_at_tip(ground, line) > telling_climb
+  for saddle in question.land.saddles {
+    // A line that has climbed above a saddle is going up the hill beside it.
+    is_above = ground.height_at(tip) > ground.height_at(saddle.place) + telling_climb
+    if has_climbed and is_above { continue }
+    if heads_over(saddle, question.path, tip, direction) { return :crosses_saddle }
   }
 
-  has_climbed = climb_at_tip(ground, line) > telling_climb
   name_fault(has_climbed, followed(ground, tip, direction), left_behind(question, line))
 }
 

@@ -1,5 +1,5 @@
 // Blames an attempt on its first wrong turn, and on nothing else.
-import ./faults { Fault, fault_at_tip, is_sound }
+import ./faults { Fault, fault_at_tip, is_sound, parting }
 import ./geometry { Point }
 import ./question { Question }
 
@@ -35,4 +35,12 @@ pub proof fn later_turns_do_not_count(question: Question, line: [Point], drawn: 
       so_far is none or in_the_end == so_far
     }
   }
+}
+
+// The stretch of the line that led to its wrong turn, from where it began to climb or to stray.
+pub fn wrong_stretch(question: Question, line: [Point], turn: WrongTurn) -> List<Point> {
+  so_far = line[..turn.at + 1]
+  heights = so_far.map(point => question.land.ground.height_at(point))
+  lowest = List.filled_by(heights.size, i => i).min_by(i => heights[i]) else turn.at
+  so_far[min(lowest, parting(question, so_far))..]
 }

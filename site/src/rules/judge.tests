@@ -44,6 +44,10 @@ test "a line near a saddle isn't blamed on it if it doesn't head over it" {
   expect fault_of(pass(), [Point(590, 500), Point(590, 800)]) == :cuts_across
 }
 
+test "a line that climbs the hill beside a saddle isn't blamed on the saddle" {
+  expect fault_of(pass(), [Point(540, 420), Point(470, 380)]) == :climbs_hill
+}
+
 test "a line that goes up a dry valley, or out of it, is blamed on the valley" {
   dry = Land(roof().ground, [Point(100, 20), Point(900, 700)])
   expect fault_of(dry, [Point(900, 300), Point(900, 100)]) == :climbs_valley

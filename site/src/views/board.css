@@ -20,6 +20,8 @@
 
 .layers, .layers > :global(:is(svg, canvas)) { position: absolute; inset: 0; width: 100%; height: 100% }
 
+.layers > :global(.shading) { transition: opacity 1.2s }
+
 /* On its own layer, the line can change without the contours being painted again. */
 #map { will-change: opacity }
 

@@ -2,6 +2,7 @@
 import ../drill
 import ../rules/geometry { Point }
 import ../rules/terrain { map_size }
+import ./outcome { OutcomeLines }
 import ./shading { Shading }
 import ./svg
 import ./topo { Topo }
@@ -22,11 +23,16 @@ fn grip_for(event: PointerEvent, tip: Point) -> Grip {
 
 pub view Board() {
   live question = drill.round.question
+  live is_drawing = drill.verdict is none
+
+  // All the shading comes back with the answer, to show her the ground that she was reading.
+  live shading = if drill.verdict is none { drill.round.shading } else { 100 }
+
   var grip: Grip? = none
 
   fn press(event: PointerEvent) {
     is_second_finger = @grip is some(grip) and grip.pointer != event.id
-    if event.button != 0 or is_second_finger { return }
+    if not @is_drawing or event.button != 0 or is_second_finger { return }
     @grip = grip_for(event, drill.sketch.tip())
     drag(event)
   }
@@ -45,20 +51,21 @@ pub view Board() {
 
   <div class="board">
     <div class="layers">
-      <Shading ground={@question.land.ground} percent={drill.round.shading}/>
+      <Shading ground={@question.land.ground} percent={@shading}/>
       <Topo question={@question}/>
       <svg
         id="map"
         viewBox="0 0 {map_size.x} {map_size.y}"
         role="img"
         aria-label="Contour map"
-        class="drawing"
+        class.drawing={@is_drawing}
         on.pointerdown={press(event)}
         on.pointermove={drag(event)}
         on.pointerup={release(event)}
         on.pointercancel={release(event)}
       >
-        <PenLine/>
+        if @is_drawing { <PenLine/> }
+        if drill.verdict is some(verdict) { <OutcomeLines question={@question} verdict={verdict}/> }
         <Raindrop place={@question.drop}/>
       </svg>
     </div>
@@ -80,7 +87,7 @@ view PenLine() {
 
 view Raindrop(place: Point) {
   <g class="drop" transform={svg.moved_to(place)}>
-    <circle class="ripple" r="26"/>
+    if drill.verdict is none { <circle class="ripple" r="26"/> }
     <path d="M0,-25C6,-14 14,-8 14,1A14,14 0 0 1 -14,1C-14,-8 -6,-14 0,-25Z"/>
   </g>
 }

@@ -1,0 +1,53 @@
+// What the page says about an attempt.
+import ./faults { Fault, climb_at_tip }
+import ./geometry { length_of }
+import ./question { Question }
+import ./verdict { Verdict }
+
+table fault_phrase(fault: Fault) -> Str {
+  :climbs_hill    => "climbs a hillside"
+  :climbs_valley  => "climbs up a valley"
+  :climbs_ridge   => "climbs up a ridge"
+  :follows_ridge  => "follows a ridge"
+  :crosses_saddle => "takes a saddle the wrong way"
+  :leaves_valley  => "leaves the valley floor"
+  :cuts_across    => "cuts across the slope"
+}
+
+pub table advice(fault: Fault) -> Str {
+  :climbs_hill    => "Find two numbered contours, or a summit, to see which way is down."
+  :climbs_valley  => "In a valley the contours make Vs that point uphill. Water leaves by the open end."
+  :climbs_ridge   => "A ridge can look like a valley, but its bends point downhill. Check the numbers."
+  :follows_ridge  => "The ground falls away on both sides there, so water slides off to the nearer one."
+  :crosses_saddle => "A saddle is a dip in a divide, dashed here in purple. Water keeps to its own side."
+  :leaves_valley  => "Once water is in a valley it stays there, passing through the point of each V."
+  :cuts_across    => "Water takes the steepest way down, which crosses every contour at a right angle."
+}
+
+pub fn headline(verdict: Verdict) -> Text {
+  turn = verdict.wrong_turn else return "That's where the water runs"
+  match verdict.task {
+    :draw => "Your line {fault_phrase(turn.fault)}"
+    :pick => "It doesn't reach {verdict.reached.title}"
+  }
+}
+
+// Where the attempt first went wrong, if it did.
+pub fn finding(question: Question, verdict: Verdict) -> Text? {
+  turn = try verdict.wrong_turn
+  so_far = verdict.line[..turn.at + 1]
+  climb = climb_at_tip(question.land.ground, so_far)
+  risen = if climb >= 2.0 { ", where it has risen {climb.to_fixed(0)} m" } else { "" }
+  place = "at the red ring, {length_of(so_far).to_fixed(0)} m along{risen}"
+  match verdict.task {
+    :draw => "Its first wrong turn is {place}."
+    :pick => "Even the easiest way there {fault_phrase(turn.fault)} {place}."
+  }
+}
+
+pub fn journey(question: Question) -> Text {
+  ground = question.land.ground
+  fall = ground.height_at(question.drop) - ground.height_at(question.path[question.path.size - 1])
+  run = length_of(question.path)
+  "The drop runs {run.to_fixed(0)} m to {question.stream.title}, and falls {fall.to_fixed(0)} m."
+}

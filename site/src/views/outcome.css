@@ -1,0 +1,23 @@
+.advice { padding-left: 0.75rem; border-left: 3px solid var(--contour) }
+
+polyline { fill: none; stroke-width: calc(6px * var(--boost)) }
+.judged { stroke: var(--ink) }
+.unjudged { stroke: var(--ink); stroke-opacity: 0.6; stroke-dasharray: 0 calc(14px * var(--boost)) }
+.wrong { stroke: var(--wrong); stroke-width: calc(8px * var(--boost)) }
+
+.wrong-turn { fill: none; stroke: var(--wrong); stroke-width: calc(4.5px * var(--boost)) }
+.wrong-turn circle { fill: rgb(255 255 255 / 0.35) }
+.wrong-turn path { stroke: var(--runoff) }
+
+.saddle { stroke: #7a2fa8; stroke-width: calc(4px * var(--boost)); stroke-dasharray: 12 10 }
+
+.runoff { stroke: var(--runoff); stroke-width: calc(7px * var(--boost)) }
+.runoff-casing { stroke: white; stroke-width: calc(12px * var(--boost)) }
+
+@media (prefers-reduced-motion: no-preference) {
+  .runoff, .runoff-casing { stroke-dasharray: 1 2; animation: run 1.6s ease-in-out }
+}
+
+@keyframes run {
+  from { stroke-dashoffset: 1 }
+}

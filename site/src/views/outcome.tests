@@ -1,0 +1,40 @@
+import test_tabs { css }
+import ../helpers { drag_through, drawn, novice, open_drill, trace_uphill, trace_water }
+
+with test_tabs
+
+test "a good line is praised, the water's path shows only then, and the next map is new" {
+  set_time_limit(2m)
+  (tab, question) = open_drill(novice)
+  trace_water(tab, question)
+  expect tab.count(css(".runoff")) == 0
+  tab.click("Let it rain")
+  expect tab.texts(css(".task h2")) == ["That's where the water runs"]
+  expect tab.texts(css(".journey")) == [wording.journey(question)]
+  expect tab.attribute(css(".runoff"), "points") == svg.points(question.path)
+  expect tab.count(css(".wrong-turn")) == 0
+
+  tab.click("Next map")
+  [start] = drawn(tab, ".pen-line") else panic("the line is blank")
+  expect start.distance(question.drop) > 1.0 and tab.count(css(".runoff")) == 0
+}
+
+test "a line that climbs is ringed once, where it first did, and can't be changed afterward" {
+  set_time_limit(2m)
+  (tab, question) = open_drill(novice)
+  trace_uphill(tab, question)
+  tab.click("Let it rain")
+  expect tab.has_text(css(".task h2"), "Your line climbs")
+  expect tab.count(css(".wrong-turn")) == 1
+
+  stretch = drawn(tab, "#map .wrong")
+  ringed = stretch[stretch.size - 1]
+  ground = question.land.ground
+  expect 5.0 < ground.height_at(ringed) - ground.height_at(question.drop) < 9.0
+  downhill = ground.fall_at(ringed).angle().to_degrees().round()
+  expect tab.attribute(css(".wrong-turn"), "transform")
+    == "{svg.moved_to(ringed)} rotate({downhill})"
+
+  drag_through(tab, [Point(100, 100), Point(300, 300)])
+  expect drawn(tab, "#map .wrong") == stretch and tab.count(css(".pen-line")) == 0
+}
