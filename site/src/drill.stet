@@ -1,10 +1,11 @@
 // The state of the drill, and the only functions that change it.
 import storage
 import ./rules/geometry { Point }
+import ./rules/land { Stream }
 import ./rules/progress { Progress }
 import ./rules/round { deal }
 import ./rules/sketch { Sketch }
-import ./rules/verdict { Verdict, judge_sketch }
+import ./rules/verdict { Task, Verdict, judge_pick, judge_sketch }
 
 fn beginner() -> Progress { Progress { seed: u32(Random.below(1_000_000_000)) } }
 
@@ -18,6 +19,7 @@ pub live progress = @saved.value
 
 pub var round = deal(@progress)
 pub var sketch = Sketch(@round.question.drop)
+pub var answering_by: Task = @round.task
 pub var verdict: Verdict? = none
 
 // Views use this as a key, to start afresh with each map.
@@ -26,6 +28,7 @@ pub var rounds_started = 0
 fn start_round() {
   @round = deal(@progress)
   @sketch = Sketch(@round.question.drop)
+  @answering_by = @round.task
   @verdict = none
   @rounds_started += 1
 }
@@ -34,12 +37,15 @@ pub fn next_map() {
   if @verdict is not none { start_round() }
 }
 
+pub fn answer_by(way: Task) { @answering_by = way }
+
 pub fn draw_to(target: Point) { @sketch.draw_to(@round.question.land, target) }
 pub fn lift_pen() { @sketch.lift() }
 pub fn undo() { @sketch.undo() }
 pub fn clear() { @sketch = Sketch(@round.question.drop) }
 
 pub fn submit_line() { settle(judge_sketch(@round.question, @sketch) else return) }
+pub fn pick(stream: Stream) { settle(judge_pick(@round.question, stream)) }
 
 // Each map takes one answer.
 fn settle(take outcome: Verdict) {

@@ -3,8 +3,37 @@ import icons { Icon }
 import ../drill
 
 pub view Asking() {
-  <h2>"Where does this raindrop run?"</h2>
-  <DrawingControls/>
+  match drill.answering_by {
+    :draw => {
+      <h2>"Where does this raindrop run?"</h2>
+      <DrawingControls/>
+    }
+    :pick => {
+      <h2>"Which stream does it reach?"</h2>
+      <StreamChoices/>
+    }
+  }
+
+  is_drawing = drill.answering_by == :draw
+
+  <button
+    class="link switch-task"
+    on.click={drill.answer_by(if is_drawing { :pick } else { :draw })}
+  >
+    if is_drawing { "Pick the stream instead" } else { "Draw the path instead" }
+  </button>
+}
+
+view StreamChoices() {
+  <p>"Follow the drop downhill by eye. The nearest stream isn't always the one."</p>
+  <div class="choices">
+    for course in drill.round.question.land.courses {
+      <button aria-label={course.stream.title} on.click={drill.pick(course.stream)}>
+        <span class="letter">{course.stream.letter}</span>
+        {course.stream.title}
+      </button>
+    }
+  </div>
 }
 
 view DrawingControls() {

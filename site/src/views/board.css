@@ -31,6 +31,9 @@
 .pen-tip { fill: white; stroke: var(--ink); stroke-width: calc(4px * var(--boost)) }
 .pen-tip.arrived { fill: var(--ink) }
 
+.target { fill: none; stroke: var(--water); stroke-opacity: 0; stroke-width: 110; cursor: pointer }
+.target:hover { stroke-opacity: 0.16 }
+
 .drop path { fill: var(--runoff); stroke: white; stroke-width: 4; scale: var(--boost) }
 .ripple { fill: none; stroke: var(--runoff); stroke-width: 3 }
 

@@ -1,6 +1,7 @@
 // The map that the trainee works on, and the pen that she draws with.
 import ../drill
 import ../rules/geometry { Point }
+import ../rules/land { Land }
 import ../rules/terrain { map_size }
 import ./outcome { OutcomeLines }
 import ./shading { Shading }
@@ -23,7 +24,8 @@ fn grip_for(event: PointerEvent, tip: Point) -> Grip {
 
 pub view Board() {
   live question = drill.round.question
-  live is_drawing = drill.verdict is none
+  live is_drawing = drill.verdict is none and drill.answering_by == :draw
+  live is_picking = drill.verdict is none and drill.answering_by == :pick
 
   // All the shading comes back with the answer, to show her the ground that she was reading.
   live shading = if drill.verdict is none { drill.round.shading } else { 100 }
@@ -65,6 +67,7 @@ pub view Board() {
         on.pointercancel={release(event)}
       >
         if @is_drawing { <PenLine/> }
+        if @is_picking { <StreamTargets land={@question.land}/> }
         if drill.verdict is some(verdict) { <OutcomeLines question={@question} verdict={verdict}/> }
         <Raindrop place={@question.drop}/>
       </svg>
@@ -83,6 +86,13 @@ view PenLine() {
     cy={tip.y}
     r="10"
   />
+}
+
+// A stream can be picked on the map, as well as by its button.
+view StreamTargets(land: Land) {
+  for course in land.courses {
+    <polyline class="target" points={svg.points(course.path)} on.click={drill.pick(course.stream)}/>
+  }
 }
 
 view Raindrop(place: Point) {
