@@ -39,7 +39,8 @@ svg { stroke-linecap: round; stroke-linejoin: round }
   align-items: start;
 }
 
-.task { --gap: 0.75rem }
+aside.stack, .task { --gap: 0.65rem }
+aside .card { padding: 0.9rem 1rem }
 .task h2 { font: 700 1.45rem / 1.15 var(--font-heading); outline: none }
 
 @media (max-width: 56rem) {

@@ -1,8 +1,10 @@
+import widgets/dialog
 import ./drill
 import ./views/asking { Asking }
 import ./views/board { Board }
 import ./views/map_bar { MapBar }
 import ./views/outcome { Outcome }
+import ./views/skills { Skills }
 
 view Page() {
   <div class="page">
@@ -23,7 +25,9 @@ view Page() {
             <Asking/>
           }
         </div>
+        <Skills/>
       </aside>
     </main>
+    <dialog.ConfirmDialog/>
   </div>
 }

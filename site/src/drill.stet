@@ -37,6 +37,11 @@ pub fn next_map() {
   if @verdict is not none { start_round() }
 }
 
+pub fn start_over() {
+  @saved.set(beginner())
+  start_round()
+}
+
 pub fn answer_by(way: Task) { @answering_by = way }
 
 pub fn draw_to(target: Point) { @sketch.draw_to(@round.question.land, target) }

@@ -1,6 +1,8 @@
-// What the page says about an attempt.
+// What the page says about an attempt, and about her progress.
 import ./faults { Fault, climb_at_tip }
 import ./geometry { length_of }
+import ./landforms { Landform }
+import ./progress { Progress, Skill, shading_percent }
 import ./question { Question }
 import ./verdict { Verdict }
 
@@ -50,4 +52,25 @@ pub fn journey(question: Question) -> Text {
   fall = ground.height_at(question.drop) - ground.height_at(question.path[question.path.size - 1])
   run = length_of(question.path)
   "The drop runs {run.to_fixed(0)} m to {question.stream.title}, and falls {fall.to_fixed(0)} m."
+}
+
+pub table title(landform: Landform) -> Str {
+  :hill   => "Hills"
+  :valley => "Valleys"
+  :ridge  => "Ridges"
+  :saddle => "Saddles"
+}
+
+pub fn standing(skill: Skill) -> Text {
+  percent = shading_percent(skill.level)
+  shading = if percent == 0 { "No shading" } else { "Shading {percent}%" }
+  if skill.times_misread == 0 { shading } else { "{shading} · {skill.times_misread} misread" }
+}
+
+// What the next map will be like.
+pub fn forecast(progress: Progress, was_misread: Bool) -> Text {
+  landforms = title(progress.focus).lower_ascii()
+  percent = progress.shading(progress.focus)
+  shading = if percent == 0 { "no shading" } else { "{percent}% shading" }
+  if was_misread { "More {landforms} next, with {shading}" } else { "On to {landforms}, with {shading}" }
 }

@@ -1,5 +1,8 @@
 .advice { padding-left: 0.75rem; border-left: 3px solid var(--contour) }
 
+.onward { display: flex; align-items: center; gap: 0.75rem }
+.onward button { flex: none }
+
 polyline { fill: none; stroke-width: calc(6px * var(--boost)) }
 .judged { stroke: var(--ink) }
 .unjudged { stroke: var(--ink); stroke-opacity: 0.6; stroke-dasharray: 0 calc(14px * var(--boost)) }

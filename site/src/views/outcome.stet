@@ -20,9 +20,12 @@ pub view Outcome(question: Question, verdict: Verdict) {
   }
   if verdict.wrong_turn is some(turn) { <p class="advice">{wording.advice(turn.fault)}</p> }
   <p class="journey">{wording.journey(question)}</p>
-  <button class="primary" on.click={drill.next_map()}>
-    "Next map"<Icon name={icons.arrow_right}/>
-  </button>
+  <div class="onward">
+    <button class="primary" on.click={drill.next_map()}>
+      "Next map"<Icon name={icons.arrow_right}/>
+    </button>
+    <small class="muted forecast">{wording.forecast(drill.progress, not is_right)}</small>
+  </div>
 }
 
 pub view OutcomeLines(question: Question, verdict: Verdict) {

@@ -1,0 +1,103 @@
+import test_tabs { BrowserTab, css, open_tab }
+import ../helpers { novice, open_drill, pen_tip, trace_uphill, trace_water }
+import ../rules/progress { Progress }
+
+with test_tabs
+
+fn shading_of(tab: BrowserTab) -> Text? { tab.attribute(css(".board .shading"), "style") }
+
+test "a right answer earns a level, and a reload keeps that and moves on to the next map" {
+  set_time_limit(2m)
+  (tab, question) = open_drill(Progress { ..novice, answered: 4, right: 1 })
+  trace_water(tab, question)
+  tab.click("Let it rain")
+  expect tab.texts(css(".forecast")) == ["On to valleys, with 100% shading"]
+  tab.reload()
+  expect tab.texts(css(".skills li")) == [
+    "Hills Shading 60%",
+    "Valleys This map Shading 100%",
+    "Ridges Shading 100%",
+    "Saddles Shading 100%",
+  ]
+  expect tab.texts(css(".score")) == ["2 of 5 right"] and tab.count(css(".earned")) == 1
+  expect tab.has_text(css(".map-bar"), "Map 6 ·")
+}
+
+test "a mistake counts against the landform that she misread, and not the map's focus" {
+  set_time_limit(2m)
+  skill = Skill { level: 3 }
+  (tab, question) = open_drill(Progress {
+    ..novice,
+    focus: :valley,
+    hill: skill,
+    valley: skill,
+    ridge: skill,
+    saddle: skill,
+  })
+
+  expect shading_of(tab) == "opacity: 0;"
+  trace_uphill(tab, question)
+  tab.click("Let it rain")
+  expect shading_of(tab) == "opacity: 1;"
+  expect tab.texts(css(".task h2")) == ["Your line climbs a hillside"]
+  expect tab.texts(css(".forecast")) == ["More hills next, with 30% shading"]
+  tab.click("Next map")
+  expect shading_of(tab) == "opacity: 0.3;"
+  expect tab.texts(css(".skills li")) == [
+    "Hills This map Shading 30% · 1 misread",
+    "Valleys No shading",
+    "Ridges No shading",
+    "Saddles No shading",
+  ]
+}
+
+test "the last level finishes the course, and starting over asks first" {
+  set_time_limit(2m)
+  done = Skill { level: 4 }
+  (tab, question) = open_drill(Progress {
+    ..novice,
+    hill: Skill { level: 3 },
+    valley: done,
+    ridge: done,
+    saddle: done,
+  })
+
+  expect tab.count(css(".skills .alert")) == 0
+  trace_water(tab, question)
+  tab.click("Let it rain")
+  expect tab.has_text(css(".skills .alert"), "You've read all four")
+  tab.click("Start over")
+  tab.click("Cancel")
+  expect tab.count(css(".earned")) == 16
+  tab.click("Start over")
+  tab.click("Erase")
+  expect tab.count(css(".earned")) == 0 and shading_of(tab) == "opacity: 1;"
+  expect tab.is_disabled("Let it rain")
+}
+
+test "a map that's answered in one tab can't be answered again in another" {
+  set_time_limit(2m)
+  (tab, question) = open_drill(novice)
+  other = open_tab("/")
+  trace_water(other, question)
+  trace_water(tab, question)
+  tab.click("Let it rain")
+  tab.click("Next map")
+  expect other.is_disabled("Let it rain") and pen_tip(other) == pen_tip(tab)
+  expect other.texts(css(".score")) == ["1 of 1 right"]
+}
+
+test "saved progress that can't be read is a fresh start, and a full disk doesn't stop the drill" {
+  set_time_limit(2m)
+  (tab, _) = open_drill(novice)
+  tab.store(:local, "progress", `{"seed": 1, "hill": {"level": 99}}`)
+  tab.reload()
+  expect tab.count(css(".earned")) == 0
+  tab.set_storage_full(true)
+  for number in 2..=3 {
+    tab.click("Pick the stream instead")
+    tab.click("Alder Brook")
+    tab.click("Next map")
+    expect tab.has_text(css(".map-bar"), "Map {number} ·")
+  }
+}
