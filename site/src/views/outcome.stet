@@ -7,6 +7,7 @@ import ../rules/landforms { Saddle }
 import ../rules/question { Question }
 import ../rules/verdict { Verdict }
 import ../rules/wording
+import ./side_view { SideView }
 import ./svg
 
 pub view Outcome(question: Question, verdict: Verdict) {
@@ -19,6 +20,7 @@ pub view Outcome(question: Question, verdict: Verdict) {
     <p class="finding">"{finding} The arrow points downhill."</p>
   }
   if verdict.wrong_turn is some(turn) { <p class="advice">{wording.advice(turn.fault)}</p> }
+  <SideView question={question} verdict={verdict}/>
   <p class="journey">{wording.journey(question)}</p>
   <div class="onward">
     <button class="primary" on.click={drill.next_map()}>

@@ -35,6 +35,15 @@ test "a line that climbs is ringed once, where it first did, and can't be change
   expect tab.attribute(css(".wrong-turn"), "transform")
     == "{svg.moved_to(ringed)} rotate({downhill})"
 
+  // From the side, the water only ever sinks, and her line starts by rising.
+  depths = drawn(tab, ".side-view polyline.water").map(point => point.y)
+  expect depths == depths.sorted() and drawn(tab, ".side-view polyline.hers")[5].y < depths[0]
+  rest = drawn(tab, "#map .unjudged")
+
+  // Her line meets the stream below where the water does, so its end is the foot of the chart.
+  bank = ground.height_at(rest[rest.size - 1])
+  expect tab.texts(css(".side-view .figure"))[1] == "{bank.to_fixed(0)} m"
+
   drag_through(tab, [Point(100, 100), Point(300, 300)])
   expect drawn(tab, "#map .wrong") == stretch and tab.count(css(".pen-line")) == 0
 }
