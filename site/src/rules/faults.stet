@@ -21,8 +21,9 @@ const forgiven_climb = 5.0
 // Once a line has strayed anyway, this much of a rise is the reason.
 const telling_climb = 2.0
 
-// A wrong turn within this many meters of a saddle may be a misreading of it.
+// A wrong turn within this many meters of a saddle or a summit may be a misreading of it.
 const saddle_reach = 130.0
+const summit_reach = 150.0
 
 // A line's direction is taken over this many meters, which is more than a wobble.
 const stride = 30.0
@@ -67,6 +68,9 @@ fn diagnose(question: Question, line: [Point]) -> Fault {
     if has_climbed and is_above { continue }
     if heads_over(saddle, question.path, tip, direction) { return :crosses_saddle }
   }
+
+  // Near a summit the ground falls away on both sides of any line, but that isn't a ridge.
+  if has_climbed and tip.distance_to_any(question.land.summits) < summit_reach { return :climbs_hill }
 
   name_fault(has_climbed, followed(ground, tip, direction), left_behind(question, line))
 }

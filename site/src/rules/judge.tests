@@ -1,3 +1,4 @@
+import ./ground { Ground }
 import ./land { Land }
 import ./question { ask }
 import ./samples { line_through, pass, roof }
@@ -46,6 +47,16 @@ test "a line near a saddle isn't blamed on it if it doesn't head over it" {
 
 test "a line that climbs the hill beside a saddle isn't blamed on the saddle" {
   expect fault_of(pass(), [Point(540, 420), Point(470, 380)]) == :climbs_hill
+}
+
+test "a line that heads for the top of a knoll climbs a hill, and not a ridge" {
+  slope = roof().ground
+  ground = Ground(101, 101, point => {
+    slope.height_at(point) + max(0.0, 75.0 - point.distance(Point(650, 300)) / 2.0)
+  })
+
+  expect fault_of(Land(ground, [Point(900, 20)]), [Point(760, 300), Point(650, 300)])
+    == :climbs_hill
 }
 
 test "a line that goes up a dry valley, or out of it, is blamed on the valley" {
