@@ -22,6 +22,14 @@ pub var sketch = Sketch(@round.question.drop)
 pub var answering_by: Task = @round.task
 pub var verdict: Verdict? = none
 
+// The other views would give the answer away, so they wait for the verdict.
+pub table Lens | label: Str {
+  map | "Map"
+  storm | "Downpour"
+}
+
+pub var lens = Lens.map
+
 // Views use this as a key, to start afresh with each map.
 pub var rounds_started = 0
 
@@ -30,6 +38,7 @@ fn start_round() {
   @sketch = Sketch(@round.question.drop)
   @answering_by = @round.task
   @verdict = none
+  @lens = :map
   @rounds_started += 1
 }
 
@@ -40,6 +49,10 @@ pub fn next_map() {
 pub fn start_over() {
   @saved.set(beginner())
   start_round()
+}
+
+pub fn look_through(choice: Lens) {
+  if @verdict is not none { @lens = choice }
 }
 
 pub fn answer_by(way: Task) { @answering_by = way }

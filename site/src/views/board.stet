@@ -4,6 +4,7 @@ import ../rules/geometry { Point }
 import ../rules/land { Land }
 import ../rules/terrain { map_size }
 import ./outcome { OutcomeLines }
+import ./rainfall { Rainfall }
 import ./shading { Shading }
 import ./svg
 import ./topo { Topo }
@@ -66,6 +67,7 @@ pub view Board() {
         on.pointerup={release(event)}
         on.pointercancel={release(event)}
       >
+        if drill.lens == :storm { <Rainfall land={@question.land}/> }
         if @is_drawing { <PenLine/> }
         if @is_picking { <StreamTargets land={@question.land}/> }
         if drill.verdict is some(verdict) { <OutcomeLines question={@question} verdict={verdict}/> }

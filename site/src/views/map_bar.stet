@@ -1,10 +1,25 @@
 // The strip under the map, with its scale and its controls.
-import ../drill
+import ../drill { Lens }
 import ../rules/contours { interval }
 import ../rules/terrain { map_size }
 
 pub view MapBar() {
   <div class="map-bar">
-    <small class="muted">"Map {drill.round.number} · contours every {interval} m · {map_size.x / 1000.0} km across"</small>
+    <small class="muted">
+      "Map {drill.round.number} · "
+      match drill.lens {
+        :map => "contours every {interval} m · {map_size.x / 1000.0} km across"
+        :storm => "each color feeds one stream, and gray runs off the map"
+      }
+    </small>
+    if drill.verdict is not none {
+      <div class="segmented" role="group" aria-label="View">
+        for lens in Lens.all {
+          <button aria-pressed={drill.lens == lens} on.click={drill.look_through(lens)}>
+            {lens.label}
+          </button>
+        }
+      </div>
+    }
   </div>
 }

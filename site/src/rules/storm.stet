@@ -1,0 +1,37 @@
+// Rain on the whole map. The divides show as the gaps that the trickles run away from.
+import ./geometry { Point }
+import ./land { Land, Stream }
+import ./runoff { path_from }
+
+const drop_spacing = 46.0
+
+// The trickles that reach one stream, or that leave the map without reaching any.
+pub data Catchment { stream: Stream?, trickles: List<List<Point>> }
+
+pub fn catchments_of(land: Land) -> List<Catchment> {
+  var by_stream = Map<Stream?, List<List<Point>>>()
+  for drop in drops_over(land.ground.corner()) {
+    run = land.run_from(drop)
+    path = run?.path else path_from(land.ground, drop)
+    by_stream.get_or_insert(run?.stream, []).push(thinned(path))
+  }
+
+  by_stream.map((stream, trickles) => Catchment { stream, trickles })
+}
+
+// Every other row is shifted, so that the trickles don't line up.
+fn drops_over(size: Point) -> List<Point> {
+  var drops = List<Point>()
+  for row in 0..(size.y / drop_spacing).to_int_clamped(0, 1000) {
+    for column in 0..(size.x / drop_spacing).to_int_clamped(0, 1000) {
+      drops.push(Point(F64(column) + 0.5 + F64(row % 2) / 2.0, F64(row) + 0.5) * drop_spacing)
+    }
+  }
+
+  drops
+}
+
+// A quarter of a path's points are enough to draw it by.
+fn thinned(path: [Point]) -> List<Point> {
+  List.filled_by(path.size.ceil_div(4), i => path[i * 4]) + [path[path.size - 1]]
+}
