@@ -14,7 +14,7 @@ view Page() {
     </header>
     <main>
       <div>
-        <Board key={drill.rounds_started}/>
+        <Board/>
         <MapBar/>
       </div>
       <aside class="stack">

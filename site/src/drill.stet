@@ -24,8 +24,9 @@ pub var verdict: Verdict? = none
 
 // The other views would give the answer away, so they wait for the verdict.
 pub table Lens | label: Str {
-  map | "Map"
-  storm | "Downpour"
+  map          | "Map"
+  storm        | "Downpour"
+  model        | "3D model"
 }
 
 pub var lens = Lens.map

@@ -72,5 +72,9 @@ pub fn forecast(progress: Progress, was_misread: Bool) -> Text {
   landforms = title(progress.focus).lower_ascii()
   percent = progress.shading(progress.focus)
   shading = if percent == 0 { "no shading" } else { "{percent}% shading" }
-  if was_misread { "More {landforms} next, with {shading}" } else { "On to {landforms}, with {shading}" }
+  if was_misread {
+    "More {landforms} next, with {shading}"
+  } else {
+    "On to {landforms}, with {shading}"
+  }
 }

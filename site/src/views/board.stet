@@ -3,6 +3,7 @@ import ../drill
 import ../rules/geometry { Point }
 import ../rules/land { Land }
 import ../rules/terrain { map_size }
+import ./model { Model }
 import ./outcome { OutcomeLines }
 import ./rainfall { Rainfall }
 import ./shading { Shading }
@@ -24,6 +25,16 @@ fn grip_for(event: PointerEvent, tip: Point) -> Grip {
 }
 
 pub view Board() {
+  <div class="board">
+    if drill.lens == :model and drill.verdict is some(verdict) {
+      <Model question={drill.round.question} verdict={verdict}/>
+    } else {
+      <FlatMap key={drill.rounds_started}/>
+    }
+  </div>
+}
+
+view FlatMap() {
   live question = drill.round.question
   live is_drawing = drill.verdict is none and drill.answering_by == :draw
   live is_picking = drill.verdict is none and drill.answering_by == :pick
@@ -52,28 +63,26 @@ pub view Board() {
     drill.lift_pen()
   }
 
-  <div class="board">
-    <div class="layers">
-      <Shading ground={@question.land.ground} percent={@shading}/>
-      <Topo question={@question}/>
-      <svg
-        id="map"
-        viewBox="0 0 {map_size.x} {map_size.y}"
-        role="img"
-        aria-label="Contour map"
-        class.drawing={@is_drawing}
-        on.pointerdown={press(event)}
-        on.pointermove={drag(event)}
-        on.pointerup={release(event)}
-        on.pointercancel={release(event)}
-      >
-        if drill.lens == :storm { <Rainfall land={@question.land}/> }
-        if @is_drawing { <PenLine/> }
-        if @is_picking { <StreamTargets land={@question.land}/> }
-        if drill.verdict is some(verdict) { <OutcomeLines question={@question} verdict={verdict}/> }
-        <Raindrop place={@question.drop}/>
-      </svg>
-    </div>
+  <div class="layers">
+    <Shading ground={@question.land.ground} percent={@shading}/>
+    <Topo question={@question}/>
+    <svg
+      id="map"
+      viewBox="0 0 {map_size.x} {map_size.y}"
+      role="img"
+      aria-label="Contour map"
+      class.drawing={@is_drawing}
+      on.pointerdown={press(event)}
+      on.pointermove={drag(event)}
+      on.pointerup={release(event)}
+      on.pointercancel={release(event)}
+    >
+      if drill.lens == :storm { <Rainfall land={@question.land}/> }
+      if @is_drawing { <PenLine/> }
+      if @is_picking { <StreamTargets land={@question.land}/> }
+      if drill.verdict is some(verdict) { <OutcomeLines question={@question} verdict={verdict}/> }
+      <Raindrop place={@question.drop}/>
+    </svg>
   </div>
 }
 

@@ -1,5 +1,6 @@
 // The strip under the map, with its scale and its controls.
 import ../drill { Lens }
+import ../rules/camera { exaggeration }
 import ../rules/contours { interval }
 import ../rules/terrain { map_size }
 
@@ -10,6 +11,7 @@ pub view MapBar() {
       match drill.lens {
         :map => "contours every {interval} m · {map_size.x / 1000.0} km across"
         :storm => "each color feeds one stream, and gray runs off the map"
+        :model => "the same contours, lifted to {exaggeration} times their height"
       }
     </small>
     if drill.verdict is not none {

@@ -1,5 +1,5 @@
-import test_tabs { css }
-import ../helpers { novice, open_drill, parse_points, trace_water }
+import test_tabs { css, wait }
+import ../helpers { drawn, novice, open_drill, parse_points, trace_water }
 
 with test_tabs
 
@@ -20,4 +20,24 @@ test "the downpour waits for an answer, colors each trickle by its stream, and e
 
   tab.click("Next map")
   expect tab.count(css(".trickles")) == 0
+}
+
+test "the model has a layer for each contour, and half a turn shows it from the other side" {
+  set_time_limit(2m)
+  (tab, question) = open_drill(novice)
+  trace_water(tab, question)
+  tab.click("Let it rain")
+  tab.set_frame_rate(4)
+  tab.click("3D model")
+  wait(2s)
+  expect tab.count(css(".model .top")) == question.land.contours.size + 1
+
+  east_of_middle = (question.drop.x - 800.0) * 0.73
+  tab.type("Turn", "0")
+  expect drawn(tab, ".model .runoff")[0].x.is_near(800.0 + east_of_middle, 0.1)
+  tab.point_at(css(".model"), 200, 600)
+  tab.pointer_down()
+  tab.point_at(css(".model"), 1400, 600)
+  tab.pointer_up()
+  expect drawn(tab, ".model .runoff")[0].x.is_near(800.0 - east_of_middle, 2.0)
 }

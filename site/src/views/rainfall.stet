@@ -4,6 +4,9 @@ import ./svg
 
 pub view Rainfall(land: Land) {
   for i, catchment in catchments_of(land) key i {
-    <path class="trickles {catchment.stream?.name else "lost"}" d={svg.strokes(catchment.trickles)}/>
+    <path
+      class="trickles {catchment.stream?.name else "lost"}"
+      d={svg.strokes(catchment.trickles)}
+    />
   }
 }
