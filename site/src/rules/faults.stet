@@ -70,9 +70,9 @@ fn diagnose(question: Question, line: [Point]) -> Fault {
   }
 
   // Near a summit the ground falls away on both sides of any line, but that isn't a ridge.
-  if has_climbed and tip.distance_to_any(question.land.summits) < summit_reach {
-    return :climbs_hill
-  }
+  from_summit = tip.distance_to_any(question.land.summits)
+  if has_climbed and from_summit < summit_reach { return :climbs_hill }
+  if from_summit < summit_reach / 2.0 { return :cuts_across }
 
   name_fault(has_climbed, followed(ground, tip, direction), left_behind(question, line))
 }

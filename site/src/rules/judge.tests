@@ -49,14 +49,15 @@ test "a line that climbs the hill beside a saddle isn't blamed on the saddle" {
   expect fault_of(pass(), [Point(540, 420), Point(470, 380)]) == :climbs_hill
 }
 
-test "a line that heads for the top of a knoll climbs a hill, and not a ridge" {
+test "a line up a knoll or past its top is blamed on the hill, and not on a ridge" {
   slope = roof().ground
   ground = Ground(101, 101, point => {
     slope.height_at(point) + max(0.0, 75.0 - point.distance(Point(650, 300)) / 2.0)
   })
 
-  expect fault_of(Land(ground, [Point(900, 20)]), [Point(760, 300), Point(650, 300)])
-    == :climbs_hill
+  land = Land(ground, [Point(900, 20)])
+  expect fault_of(land, [Point(760, 300), Point(650, 300)]) == :climbs_hill
+  expect fault_of(land, [Point(700, 315), Point(680, 370)]) == :cuts_across
 }
 
 test "a line that goes up a dry valley, or out of it, is blamed on the valley" {
