@@ -31,6 +31,7 @@ svg { stroke-linecap: round; stroke-linejoin: round }
 
 .page > header { display: flex; align-items: center; gap: 1rem; min-height: 4rem }
 .page > header h1 { margin: 0; font-size: 1.75rem; font-style: italic; font-weight: 600; white-space: nowrap }
+.page > header button { margin-left: auto }
 
 .page > main {
   display: grid;

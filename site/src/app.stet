@@ -1,16 +1,23 @@
+import icons { Icon }
 import widgets/dialog
 import ./drill
 import ./views/asking { Asking }
 import ./views/board { Board }
+import ./views/guide { Guide }
 import ./views/map_bar { MapBar }
 import ./views/outcome { Outcome }
 import ./views/skills { Skills }
+
+var shows_guide = false
 
 view Page() {
   <div class="page">
     <header>
       <h1>"Where the Water Runs"</h1>
       <p class="muted wide-only">"A drill in reading contours"</p>
+      <button class="ghost" on.click={@shows_guide = true}>
+        <Icon name={icons.book_open}/>"Field guide"
+      </button>
     </header>
     <main>
       <div>
@@ -28,6 +35,7 @@ view Page() {
         <Skills/>
       </aside>
     </main>
+    if @shows_guide { <Guide on.close={@shows_guide = false}/> }
     <dialog.ConfirmDialog/>
   </div>
 }

@@ -1,4 +1,5 @@
 import test_tabs { css, open_tab }
+import ./helpers { novice, open_drill, trace_water }
 
 with test_tabs
 
@@ -7,4 +8,14 @@ test "a first visit shows contours, streams and a drop" {
   tab = open_tab("/")
   expect tab.count(css(".topo .contour")) >= 8 and tab.count(css(".stream")) >= 3
   expect tab.count(css(".drop")) == 1
+}
+
+test "the field guide describes each landform, and reading it doesn't disturb her line" {
+  set_time_limit(2m)
+  (tab, question) = open_drill(novice)
+  trace_water(tab, question)
+  tab.click("Field guide")
+  expect tab.texts(css("dialog h3")) == ["Hills", "Valleys", "Ridges", "Saddles"]
+  tab.press("escape")
+  expect tab.count(css("dialog")) == 0 and tab.is_enabled("Let it rain")
 }

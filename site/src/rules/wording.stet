@@ -78,3 +78,10 @@ pub fn forecast(progress: Progress, was_misread: Bool) -> Text {
     "On to {landforms}, with {shading}"
   }
 }
+
+pub table description(landform: Landform) -> Str {
+  :hill   => "Closed rings, with the highest in the middle. Water runs outward, square to each one."
+  :valley => "Vs that point uphill. Water gathers from both sides, and runs down through their points."
+  :ridge  => "Rounded bends that point downhill. Water won't stay on the crest, and slides off one side."
+  :saddle => "An hourglass between two tops. Water turns away down whichever side it's already on."
+}

@@ -3,6 +3,7 @@ h2 { font: 700 1.1rem var(--font-heading) }
 ul { display: grid; gap: 0.4rem; margin: 0; padding: 0; list-style: none }
 li { display: flex; align-items: center; gap: 0.75rem; margin: 0 }
 li small { display: block }
+.thumbnail { flex: none; width: 3.25rem }
 
 .pips { display: flex; gap: 0.35rem; margin-left: auto }
 

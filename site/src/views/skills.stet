@@ -4,6 +4,7 @@ import ../drill
 import ../rules/landforms { Landform }
 import ../rules/progress { Skill, top_level }
 import ../rules/wording
+import ./guide { Figure }
 
 pub view Skills() {
   <div class="card stack skills">
@@ -38,6 +39,7 @@ fn confirm_start_over() {
 
 view SkillRow(landform: Landform, skill: Skill) {
   <li>
+    <div class="thumbnail"><Figure landform={landform}/></div>
     <div>
       <strong>{wording.title(landform)}</strong>
       if landform == drill.round.focus { " " <span class="badge primary">"This map"</span> }
