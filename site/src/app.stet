@@ -1,6 +1,8 @@
 import icons { Icon }
 import widgets/dialog
+import widgets/shortcuts
 import ./drill
+import ./keys
 import ./views/asking { Asking }
 import ./views/board { Board }
 import ./views/guide { Guide }
@@ -9,9 +11,13 @@ import ./views/outcome { Outcome }
 import ./views/skills { Skills }
 
 var shows_guide = false
+var listener = shortcuts.Listener()
 
 view Page() {
-  <div class="page">
+  <div
+    class="page"
+    on.keydown={if @listener.press(event, keys.commands) is some(shortcut) { keys.run(shortcut) }}
+  >
     <header>
       <h1>"Where the Water Runs"</h1>
       <p class="muted wide-only">"A drill in reading contours"</p>

@@ -44,7 +44,9 @@ fn start_round() {
 }
 
 pub fn next_map() {
-  if @verdict is not none { start_round() }
+  if @verdict is none { return }
+  start_round()
+  Window.focus("map")
 }
 
 pub fn start_over() {

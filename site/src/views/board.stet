@@ -24,6 +24,22 @@ fn grip_for(event: PointerEvent, tip: Point) -> Grip {
   Grip { pointer: event.id, offset: if offset.length() <= reach { offset } else { Point(0, 0) } }
 }
 
+table arrow_step(key: Str) -> Point? {
+  "ArrowLeft"  => Point(-10, 0)
+  "ArrowRight" => Point(10, 0)
+  "ArrowUp"    => Point(0, -10)
+  "ArrowDown"  => Point(0, 10)
+  else         => none
+}
+
+fn nudge(event: KeyEvent) {
+  step = arrow_step(event.key) else return
+  if event.alt or event.ctrl or event.meta { return }
+  event.prevent_default()
+  drill.draw_to(drill.sketch.tip() + step)
+  drill.lift_pen()
+}
+
 pub view Board() {
   <div class="board">
     if drill.lens == :model and drill.verdict is some(verdict) {
@@ -69,13 +85,15 @@ view FlatMap() {
     <svg
       id="map"
       viewBox="0 0 {map_size.x} {map_size.y}"
-      role="img"
-      aria-label="Contour map"
+      role="application"
+      aria-label="Contour map. The arrow keys draw."
+      tabindex="0"
       class.drawing={@is_drawing}
       on.pointerdown={press(event)}
       on.pointermove={drag(event)}
       on.pointerup={release(event)}
       on.pointercancel={release(event)}
+      on.keydown={if @is_drawing { nudge(event) }}
     >
       if drill.lens == :storm { <Rainfall land={@question.land}/> }
       if @is_drawing { <PenLine/> }

@@ -1,5 +1,7 @@
 // The field guide, which shows what each landform looks like in contours.
 import widgets/dialog
+import widgets/shortcuts
+import ../keys
 import ../rules/geometry { Point }
 import ../rules/landforms { Landform }
 import ../rules/relief { tint }
@@ -31,6 +33,11 @@ pub view Guide(on.close) {
         "Only your first wrong turn counts, and the next map has more of the landform where you made "
         "it. Each right answer fades the shading for that map's landform."
       </p>
+      <details class="wide-only">
+        <summary>"Keyboard"</summary>
+        <p>"Tab to the map, and draw with the arrow keys. These keys also work at this step:"</p>
+        <shortcuts.Sheet commands={keys.commands}/>
+      </details>
     </div>
   </dialog.Dialog>
 }
