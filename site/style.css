@@ -17,6 +17,7 @@
 
   /* How much larger the map's lines and lettering are drawn when the map itself is small. */
   --boost: 1;
+  --zoomed-boost: 0.7;
 }
 
 svg { stroke-linecap: round; stroke-linejoin: round }
@@ -49,7 +50,7 @@ aside .card { padding: 0.9rem 1rem }
 }
 
 @media (max-width: 36rem) {
-  :root { --boost: 1.6 }
+  :root { --boost: 1.6; --zoomed-boost: 1.1 }
   .page { padding-inline: 0.5rem }
   .page > header { min-height: 3.25rem }
   .page > header h1 { font-size: 1.35rem }

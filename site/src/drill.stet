@@ -6,6 +6,7 @@ import ./rules/progress { Progress }
 import ./rules/round { deal }
 import ./rules/sketch { Sketch }
 import ./rules/verdict { Task, Verdict, judge_pick, judge_sketch }
+import ./rules/zoom
 
 fn beginner() -> Progress { Progress { seed: u32(Random.below(1_000_000_000)) } }
 
@@ -22,6 +23,9 @@ pub var sketch = Sketch(@round.question.drop)
 pub var answering_by: Task = @round.task
 pub var verdict: Verdict? = none
 
+pub live is_drawing = @verdict is none and @answering_by == :draw
+pub live is_picking = @verdict is none and @answering_by == :pick
+
 // The other views would give the answer away, so they wait for the verdict.
 pub table Lens | label: Str {
   map          | "Map"
@@ -30,6 +34,7 @@ pub table Lens | label: Str {
 }
 
 pub var lens = Lens.map
+pub var close_up: Point? = none
 
 // Views use this as a key, to start afresh with each map.
 pub var rounds_started = 0
@@ -40,6 +45,7 @@ fn start_round() {
   @answering_by = @round.task
   @verdict = none
   @lens = :map
+  @close_up = none
   @rounds_started += 1
 }
 
@@ -55,15 +61,33 @@ pub fn start_over() {
 }
 
 pub fn look_through(choice: Lens) {
-  if @verdict is not none { @lens = choice }
+  if @verdict is not none { (@lens, @close_up) = (choice, none) }
+}
+
+pub fn toggle_zoom() {
+  subject = if @is_drawing { @sketch.tip() } else { @round.question.drop }
+  @close_up = if @close_up is none { zoom.centered_on(subject) } else { none }
 }
 
 pub fn answer_by(way: Task) { @answering_by = way }
 
 pub fn draw_to(target: Point) { @sketch.draw_to(@round.question.land, target) }
-pub fn lift_pen() { @sketch.lift() }
-pub fn undo() { @sketch.undo() }
-pub fn clear() { @sketch = Sketch(@round.question.drop) }
+
+// A close-up moves only between strokes, so that the map never slides under the pen.
+pub fn lift_pen() {
+  @sketch.lift()
+  if @close_up is some(middle) { @close_up = zoom.following(middle, @sketch.tip()) }
+}
+
+pub fn undo() {
+  @sketch.undo()
+  lift_pen()
+}
+
+pub fn clear() {
+  @sketch = Sketch(@round.question.drop)
+  lift_pen()
+}
 
 pub fn submit_line() { settle(judge_sketch(@round.question, @sketch) else return) }
 pub fn pick(stream: Stream) { settle(judge_pick(@round.question, stream)) }

@@ -20,11 +20,14 @@
 
 .layers, .layers > :global(:is(svg, canvas)) { position: absolute; inset: 0; width: 100%; height: 100% }
 
+.layers.zoomed { --boost: var(--zoomed-boost) }
 .layers > :global(.shading) { transition: opacity 1.2s }
 
 /* On its own layer, the line can change without the contours being painted again. */
 #map { will-change: opacity }
 
+.board:has(#map:focus-visible) { outline: 3px solid var(--primary); outline-offset: 2px }
+#map { outline: none }
 #map.drawing { cursor: crosshair; touch-action: none }
 
 .pen-line { fill: none; stroke: var(--ink); stroke-width: calc(6px * var(--boost)) }
@@ -38,6 +41,7 @@
 .ripple { fill: none; stroke: var(--runoff); stroke-width: 3 }
 
 @media (prefers-reduced-motion: no-preference) {
+  .layers { transition: scale 0.3s, translate 0.3s }
   .ripple { animation: ripple 2.2s ease-out infinite }
 }
 

@@ -3,6 +3,7 @@ import ../drill
 import ../rules/geometry { Point }
 import ../rules/land { Land }
 import ../rules/terrain { map_size }
+import ../rules/zoom
 import ./model { Model }
 import ./outcome { OutcomeLines }
 import ./rainfall { Rainfall }
@@ -52,8 +53,6 @@ pub view Board() {
 
 view FlatMap() {
   live question = drill.round.question
-  live is_drawing = drill.verdict is none and drill.answering_by == :draw
-  live is_picking = drill.verdict is none and drill.answering_by == :pick
 
   // All the shading comes back with the answer, to show her the ground that she was reading.
   live shading = if drill.verdict is none { drill.round.shading } else { 100 }
@@ -62,7 +61,7 @@ view FlatMap() {
 
   fn press(event: PointerEvent) {
     is_second_finger = @grip is some(grip) and grip.pointer != event.id
-    if not @is_drawing or event.button != 0 or is_second_finger { return }
+    if not drill.is_drawing or event.button != 0 or is_second_finger { return }
     @grip = grip_for(event, drill.sketch.tip())
     drag(event)
   }
@@ -79,7 +78,14 @@ view FlatMap() {
     drill.lift_pen()
   }
 
-  <div class="layers">
+  slide = drill.close_up.map(middle => zoom.slide_percent(middle)) else Point(0, 0)
+
+  <div
+    class="layers"
+    class.zoomed={drill.close_up is not none}
+    style.scale={if drill.close_up is none { 1.0 } else { zoom.magnification }}
+    style.translate="{slide.x}% {slide.y}%"
+  >
     <Shading ground={@question.land.ground} percent={@shading}/>
     <Topo question={@question}/>
     <svg
@@ -88,16 +94,16 @@ view FlatMap() {
       role="application"
       aria-label="Contour map. The arrow keys draw."
       tabindex="0"
-      class.drawing={@is_drawing}
+      class.drawing={drill.is_drawing}
       on.pointerdown={press(event)}
       on.pointermove={drag(event)}
       on.pointerup={release(event)}
       on.pointercancel={release(event)}
-      on.keydown={if @is_drawing { nudge(event) }}
+      on.keydown={if drill.is_drawing { nudge(event) }}
     >
       if drill.lens == :storm { <Rainfall land={@question.land}/> }
-      if @is_drawing { <PenLine/> }
-      if @is_picking { <StreamTargets land={@question.land}/> }
+      if drill.is_drawing { <PenLine/> }
+      if drill.is_picking { <StreamTargets land={@question.land}/> }
       if drill.verdict is some(verdict) { <OutcomeLines question={@question} verdict={verdict}/> }
       <Raindrop place={@question.drop}/>
     </svg>

@@ -1,4 +1,4 @@
-import test_tabs
+import test_tabs { css }
 import ../helpers { drag_through, drawn, map, novice, open_drill, pen_tip, trace_water }
 
 with test_tabs
@@ -48,4 +48,21 @@ test "a second finger doesn't draw, and an interrupted stroke can be carried on"
   tab.finger_move(map(), x + 80.0, y + 80.0)
   tab.finger_up()
   expect pen_tip(tab).distance(Point(x + 80.0, y + 80.0)) < 5.0
+}
+
+test "on a phone, the close-up shows the drop, and a line that's drawn in it is judged true" {
+  set_time_limit(2m)
+  (tab, question) = open_drill(novice)
+  tab.resize(390, 800)
+  tab.set_reduced_motion(true)
+  tab.click("Zoom in")
+  frame = tab.bounding_box(css(".board"))
+  expect tab.bounding_box(map()).width == 2.0 * frame.width
+  expect tab.bounding_box(css(".drop path")).overlaps(frame)
+  trace_water(tab, question)
+  tab.click("Let it rain")
+  expect tab.is_visible("That's where the water runs")
+  expect not tab.overflows_horizontally(css("html"))
+  tab.click("Next map")
+  expect tab.bounding_box(map()).width == frame.width
 }

@@ -1,4 +1,5 @@
 // The strip under the map, with its scale and its controls.
+import icons { Icon }
 import ../drill { Lens }
 import ../rules/camera { exaggeration }
 import ../rules/contours { interval }
@@ -14,6 +15,13 @@ pub view MapBar() {
         :model => "the same contours, lifted to {exaggeration} times their height"
       }
     </small>
+    <button class="ghost" disabled={drill.lens == :model} on.click={drill.toggle_zoom()}>
+      if drill.close_up is none {
+        <Icon name={icons.zoom_in}/>"Zoom in"
+      } else {
+        <Icon name={icons.zoom_out}/>"Zoom out"
+      }
+    </button>
     if drill.verdict is not none {
       <div class="segmented" role="group" aria-label="View">
         for lens in Lens.all {
