@@ -12,7 +12,7 @@
   --runoff: #0a5fe0;
   --wrong: #d1261b;
 
-  --background: light-dark(#f6f2e8, #191a1b);
+  --background: light-dark(#f6f2e8, #12100e);
   --font-heading: "Iowan Old Style", "Palatino Linotype", Palatino, Georgia, "Liberation Serif", serif;
 
   /* How much larger the map's lines and lettering are drawn when the map itself is small. */
@@ -32,6 +32,7 @@ svg { stroke-linecap: round; stroke-linejoin: round }
 
 .page > header { display: flex; align-items: center; gap: 1rem; min-height: 4rem }
 .page > header h1 { margin: 0; font-size: 1.75rem; font-style: italic; font-weight: 600; white-space: nowrap }
+.page > header p { margin: 0.4rem 0 0 }
 .page > header button { margin-left: auto }
 
 .page > main {

@@ -4,9 +4,8 @@ import ./geometry { Point, distances_along }
 import ./land { Land, Stream }
 import ./runoff { descends }
 
-// No drop is asked within this many meters of a divide. That's a little wider than the ring that
-// marks the drop on the map.
-pub const divide_margin = 30
+// No drop is asked within this many meters of a divide. That's twice the radius of its marker.
+const divide_margin = 30
 
 pub type Question {
   pub readonly land: Land,

@@ -49,7 +49,10 @@ pub fn finding(question: Question, verdict: Verdict) -> Text? {
 
 pub fn journey(question: Question) -> Text {
   ground = question.land.ground
-  fall = ground.height_at(question.drop) - ground.height_at(question.path[question.path.size - 1])
+  bank = question.path[question.path.size - 1]
+
+  // The heights are rounded first, so that the fall agrees with those on the chart.
+  fall = ground.height_at(question.drop).round() - ground.height_at(bank).round()
   run = length_of(question.path)
   "The drop runs {run.to_fixed(0)} m to {question.stream.title}, and falls {fall.to_fixed(0)} m."
 }

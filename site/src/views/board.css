@@ -38,6 +38,10 @@
 .target:hover { stroke-opacity: 0.16 }
 
 .drop path { fill: var(--runoff); stroke: white; stroke-width: 4; scale: var(--boost) }
+
+/* It shrinks after the answer, so as not to hide a wrong turn that's close to it. */
+.drop.fallen path { scale: calc(0.6 * var(--boost)) }
+
 .ripple { fill: none; stroke: var(--runoff); stroke-width: 3 }
 
 @media (prefers-reduced-motion: no-preference) {

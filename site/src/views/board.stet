@@ -131,7 +131,7 @@ view StreamTargets(land: Land) {
 }
 
 view Raindrop(place: Point) {
-  <g class="drop" transform={svg.moved_to(place)}>
+  <g class="drop" class.fallen={drill.verdict is not none} transform={svg.moved_to(place)}>
     if drill.verdict is none { <circle class="ripple" r="26"/> }
     <path d="M0,-25C6,-14 14,-8 14,1A14,14 0 0 1 -14,1C-14,-8 -6,-14 0,-25Z"/>
   </g>

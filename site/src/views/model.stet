@@ -48,18 +48,16 @@ pub view Model(question: Question, verdict: Verdict) {
 }
 
 view Layers(contours: [Contour], camera: Camera) {
+  // As a live value, these aren't written out again each time that the camera moves.
+  live outlines = contours.map(contour => svg.outline(contour.rings))
+
   lowest = contours.first() else return
   whole_map = "M0,0H{map_size.x}V{map_size.y}H0Z"
 
   <Layer outline={whole_map} level={lowest.level - interval} share={0.0} camera={camera}/>
   for i, contour in contours {
     share = F64(i + 1) / F64(contours.size)
-    <Layer
-      outline={svg.outline(contour.rings)}
-      level={contour.level}
-      share={share}
-      camera={camera}
-    />
+    <Layer outline={@outlines[i]} level={contour.level} share={share} camera={camera}/>
   }
 }
 
