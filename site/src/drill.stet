@@ -95,11 +95,7 @@ pub fn pick(stream: Stream) { settle(judge_pick(@round.question, stream)) }
 // Each map takes one answer.
 fn settle(take outcome: Verdict) {
   if @verdict is not none { return }
-  misread = outcome.misread()
+  (dealt_for, misread) = (@round.dealt_for, outcome.misread())
   @verdict = outcome
-  @saved.change(it => if misread is some(landform) {
-    it.record_misread(landform)
-  } else {
-    it.record_right()
-  })
+  @saved.change(it => it.record(dealt_for, misread))
 }

@@ -65,7 +65,16 @@ pub fn Progress.extra(self, landform: Landform) -> Int {
   if landform == @focus { 2 + 2 * trouble } else { trouble }
 }
 
-pub fn Progress.record_right(edit self) {
+// Records the answer to a map, unless her progress has moved on since that was dealt, as it may
+// have in another tab. So no map counts twice.
+pub fn Progress.record(edit self, dealt_for: Progress, misread: Landform?) {
+  claim if old self == dealt_for { @answered == dealt_for.answered + 1 } else { self == old self }
+
+  if self != dealt_for { return }
+  if misread is some(landform) { @record_misread(landform) } else { @record_right() }
+}
+
+fn Progress.record_right(edit self) {
   spec was = old self
 
   // The shading fades on the landform that she read, until it's gone, and on no other.
@@ -81,7 +90,7 @@ pub fn Progress.record_right(edit self) {
   @focus = @weakest()
 }
 
-pub fn Progress.record_misread(edit self, landform: Landform) {
+fn Progress.record_misread(edit self, landform: Landform) {
   spec was = old self
 
   // The next map is about that landform, and has more of it, up to a limit of six extra.

@@ -13,21 +13,22 @@ import ./verdict { Task }
 // On flatter ground than this, the contours are too far apart to show which way a drop sets off.
 const least_slope = 0.12
 
-pub data Round { number: Int, focus: Landform, shading: Int, task: Task, question: Question }
+pub data Round { dealt_for: Progress, task: Task, question: Question }
+
+pub fn Round.number(self) -> Int { @dealt_for.answered + 1 }
+pub fn Round.focus(self) -> Landform { @dealt_for.focus }
+pub fn Round.shading(self) -> Int { @dealt_for.shading(@focus()) }
 
 pub fn deal(progress: Progress) -> Round {
-  claim result.focus == progress.focus and result.shading == progress.shading(progress.focus)
-
   number = progress.answered + 1
-  focus = progress.focus
   task: Task = if number % 3 == 0 { :pick } else { :draw }
   var rng = random.stream(progress.seed, number)
 
   // Most lands are fit, and have a fair drop, so this seldom takes more than a few tries.
   loop {
     land = invent(edit rng, recipe_for(progress)) else continue
-    question = place_drop(edit rng, land, focus, task) else continue
-    return Round { number, focus, shading: progress.shading(focus), task, question }
+    question = place_drop(edit rng, land, progress.focus, task) else continue
+    return Round { dealt_for: progress, task, question }
   }
 }
 

@@ -55,7 +55,7 @@ view FlatMap() {
   live question = drill.round.question
 
   // All the shading comes back with the answer, to show her the ground that she was reading.
-  live shading = if drill.verdict is none { drill.round.shading } else { 100 }
+  live shading = if drill.verdict is none { drill.round.shading() } else { 100 }
 
   var grip: Grip? = none
 

@@ -8,7 +8,7 @@ import ../rules/terrain { map_size }
 pub view MapBar() {
   <div class="map-bar">
     <small class="muted">
-      "Map {drill.round.number} · "
+      "Map {drill.round.number()} · "
       match drill.lens {
         :map => "contours every {interval} m · {map_size.x / 1000.0} km across"
         :storm => "each color feeds one stream, and gray runs off the map"

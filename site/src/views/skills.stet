@@ -42,7 +42,7 @@ view SkillRow(landform: Landform, skill: Skill) {
     <div class="thumbnail"><Figure landform={landform}/></div>
     <div>
       <strong>{wording.title(landform)}</strong>
-      if landform == drill.round.focus { " " <span class="badge primary">"This map"</span> }
+      if landform == drill.round.focus() { " " <span class="badge primary">"This map"</span> }
       <small class="muted">{wording.standing(skill)}</small>
     </div>
     <div class="pips" role="img" aria-label="Level {skill.level} of {top_level}">

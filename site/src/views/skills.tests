@@ -1,3 +1,4 @@
+import json
 import test_tabs { BrowserTab, css, open_tab }
 import ../helpers { novice, open_drill, pen_tip, trace_uphill, trace_water }
 import ../rules/progress { Progress }
@@ -85,6 +86,16 @@ test "a map that's answered in one tab can't be answered again in another" {
   tab.click("Next map")
   expect other.is_disabled("Let it rain") and pen_tip(other) == pen_tip(tab)
   expect other.texts(css(".score")) == ["1 of 1 right"]
+}
+
+test "a tab that slept through another's answer doesn't count the same map again" {
+  set_time_limit(2m)
+  (tab, question) = open_drill(novice)
+  elsewhere = Progress { ..novice, answered: 1, focus: :ridge }
+  tab.store(:local, "progress", json.encode(elsewhere), is_heard: false)
+  trace_water(tab, question)
+  tab.click("Let it rain")
+  expect tab.texts(css(".score")) == ["0 of 1 right"] and tab.count(css(".earned")) == 0
 }
 
 test "saved progress that can't be read is a fresh start, and a full disk doesn't stop the drill" {
