@@ -19,3 +19,8 @@ test "the field guide describes each landform, and reading it doesn't disturb he
   tab.press("escape")
   expect tab.count(css("dialog")) == 0 and tab.is_enabled("Let it rain")
 }
+
+test "random use never breaks the page" {
+  set_time_limit(4m)
+  open_tab("/").run_random_steps(60)
+}
