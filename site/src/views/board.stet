@@ -126,7 +126,12 @@ view PenLine() {
 // A stream can be picked on the map, as well as by its button.
 view StreamTargets(land: Land) {
   for course in land.courses {
-    <polyline class="target" points={svg.points(course.path)} on.click={drill.pick(course.stream)}/>
+    <polyline
+      class="target"
+      role="presentation"
+      points={svg.points(course.path)}
+      on.click={drill.pick(course.stream)}
+    />
   }
 }
 
