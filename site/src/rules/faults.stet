@@ -41,7 +41,8 @@ pub fn is_sound(question: Question, line: [Point]) -> Bool {
   require line.size >= 1
 
   tip = line[line.size - 1]
-  climb_at_tip(question.land.ground, line) <= forgiven_climb
+  ground = question.land.ground
+  line.all(earlier => ground.height_at(tip) - ground.height_at(earlier) <= forgiven_climb)
     and tip.distance_to_any(question.path) <= leeway_after(length_of(line))
     and (question.land.stream_at(tip) else question.stream) == question.stream
 }

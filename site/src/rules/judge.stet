@@ -20,6 +20,16 @@ pub fn first_wrong_turn(question: Question, line: [Point]) -> WrongTurn? {
     }
   }
 
+  // Nor is one that's ever more than 5 m above a point that it has already passed.
+  claim if result is none {
+    every later in 0..line.size {
+      every earlier in 0..later {
+        question.land.ground.height_at(line[later]) - question.land.ground.height_at(line[earlier])
+          <= 5.0
+      }
+    }
+  }
+
   for at in 0..line.size {
     if fault_at_tip(question, line[..at + 1]) is some(fault) { return WrongTurn { at, fault } }
   }

@@ -69,6 +69,13 @@ pub fn Progress.extra(self, landform: Landform) -> Int {
 // have in another tab. So no map counts twice.
 pub fn Progress.record(edit self, dealt_for: Progress, misread: Landform?) {
   claim if old self == dealt_for { @answered == dealt_for.answered + 1 } else { self == old self }
+  claim if old self == dealt_for {
+    if misread is some(landform) {
+      @focus == landform and @right == old @right
+    } else {
+      @right == old @right + 1
+    }
+  }
 
   if self != dealt_for { return }
   if misread is some(landform) { @record_misread(landform) } else { @record_right() }
