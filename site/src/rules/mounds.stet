@@ -3,7 +3,7 @@ import random { Rng }
 import ./chance { between, somewhere }
 import ./geometry { Point }
 import ./ground { Ground }
-import ./landforms { spill_at }
+import ./landforms { spill_at, summits_of }
 import ./valleys { Valleys }
 
 // A rounded heap along a line, which fades to nothing at `radius`. A negative height is a notch.
@@ -31,7 +31,8 @@ pub fn Mounds.height_at(self, point: Point) -> F64 {
 }
 
 pub fn Mounds.add_hill(edit self, edit rng: Rng) {
-  top = @open_site(edit rng)
+  // On a summit that's already there, it wouldn't be one more hill.
+  top = @roomiest(@sites(edit rng), avoided: summits_of(@base))
   radius = between(edit rng, 140, 180)
   to = top + Point(between(edit rng, -25, 25), 15)
   @mounds.push(Mound { from: top, to, radius, height: radius * 0.32 })
@@ -62,11 +63,9 @@ fn Mounds.sites(self, edit rng: Rng) -> List<Point> {
   List.filled_by(24, _ => somewhere(edit rng, @base.corner(), 160))
 }
 
-fn Mounds.open_site(self, edit rng: Rng) -> Point { @roomiest(@sites(edit rng)) }
-
 // The site that's furthest from the valleys, the other mounds and the edge of the map.
-fn Mounds.roomiest(self, sites: [Point]) -> Point {
-  taken = @mounds.map(mound => mound.from.toward(mound.to, 0.5))
+fn Mounds.roomiest(self, sites: [Point], avoided: [Point] = []) -> Point {
+  taken = @mounds.map(mound => mound.from.toward(mound.to, 0.5)) + avoided
   roomiest = sites.max_by(site => {
     room = min(@valleys.distance_from(site), 0.8 * site.distance_to_any(taken))
     min(room, 1.3 * @base.depth_inside(site))

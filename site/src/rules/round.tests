@@ -91,3 +91,34 @@ test "when she's asked to pick, the nearest stream is sometimes right and someti
 
   expect 3 <= nearest_is_right <= 12
 }
+
+fn questions_after(misread: Landform) -> List<Question> {
+  List.filled_by(6, seed => {
+    start = Progress { seed: u32(seed) }
+    var progress = copy start
+    progress.record(start, misread)
+    deal(progress).question
+  })
+}
+
+test "a misread landform is where the next drop falls, and the next map has more of it" {
+  set_time_limit(2m)
+  (hills, saddles) = (questions_after(:hill), questions_after(:saddle))
+  (valleys, ridges) = (questions_after(:valley), questions_after(:ridge))
+  expect hills.all(asked => asked.drop.distance_to_any(asked.land.summits) < 130.0)
+  expect saddles.all(
+    asked => asked.land.saddles.any(saddle => saddle.place.distance(asked.drop) < 100.0)
+  )
+  expect valleys.all(
+    asked => asked.path.count(point => runs_along(asked.land.ground, point, :valley)) > 25
+  )
+  expect ridges.all(asked => {
+    directions = List.filled_by(16, i => heading(tau * F64(i) / 16.0))
+    directions.any(direction => followed(asked.land.ground, asked.drop, direction) == :ridge)
+  })
+
+  expect hills.sum(asked => asked.land.summits.size)
+    > valleys.sum(asked => asked.land.summits.size) + 12
+  expect saddles.sum(asked => asked.land.saddles.size)
+    > valleys.sum(asked => asked.land.saddles.size) + 12
+}

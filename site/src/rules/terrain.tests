@@ -53,3 +53,9 @@ test "every stream runs downhill from its spring to the edge of the map" {
     }
   }
 }
+
+test "no land has a hollow, even when it's crowded" {
+  set_time_limit(120s)
+  crowded = Recipe { hills: 2, valleys: 6, ridges: 3, saddles: 6 }
+  expect lands(crowded, 10).all(land => not has_hollow(land.ground))
+}

@@ -24,3 +24,10 @@ test "a line is judged once it reaches a stream, and the right stream doesn't ex
   verdict = judge_sketch(question, sketch) else panic("the line is finished")
   expect verdict.reached == question.stream and verdict.wrong_turn?.fault == :climbs_hill
 }
+
+test "a line that follows a ridge and then runs down correctly counts against ridges" {
+  question = ask(roof(), Point(535, 300)) else panic("the drop is fair")
+  var sketch = Sketch(question.drop)
+  for corner in [Point(510, 600), Point(900, 795)] { sketch.draw_to(question.land, corner) }
+  expect judge_sketch(question, sketch)?.misread() == :ridge
+}

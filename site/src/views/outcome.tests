@@ -1,5 +1,6 @@
 import test_tabs { css }
 import ../helpers { drag_through, drawn, novice, open_drill, trace_uphill, trace_water }
+import ../rules/progress { Progress }
 
 with test_tabs
 
@@ -46,4 +47,17 @@ test "a line that climbs is ringed once, where it first did, and can't be change
 
   drag_through(tab, [Point(100, 100), Point(300, 300)])
   expect drawn(tab, "#map .wrong") == stretch and tab.count(css(".pen-line")) == 0
+}
+
+test "a misread saddle is dashed along its divide, and the next map promises more saddles" {
+  set_time_limit(2m)
+  (tab, question) = open_drill(Progress { seed: 2, answered: 2, focus: :saddle })
+  tab.click("Birch Creek")
+  expect tab.has_text(css(".finding"), "takes a saddle the wrong way")
+  expect tab.texts(css(".forecast")) == ["More saddles next, with 100% shading"]
+
+  // Along the divide, the ground rises both ways from the saddle.
+  ends = drawn(tab, "#map .saddle")
+  dip = question.land.ground.height_at(ends[0].toward(ends[1], 0.5))
+  expect ends.all(end => question.land.ground.height_at(end) > dip)
 }
