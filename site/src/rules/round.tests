@@ -1,6 +1,7 @@
 import math { tau }
 import ./chance { between }
 import ./geometry { distances_along, heading, steps_between }
+import ./land { Stream }
 import ./progress { Skill }
 import ./runoff { path_from }
 import ./sketch { Sketch }
@@ -51,6 +52,22 @@ fn shaky_tracing(question: Question) -> Sketch {
   sketch
 }
 
+// The furthest that rain from the grid around the drop gets from the model path, on its way to the
+// drop's stream.
+fn widest_parting(question: Question) -> F64 {
+  var widest = 0.0
+  for east in -30..=30 by 10 {
+    for south in -30..=30 by 10 {
+      start = question.drop + Point(F64(east), F64(south))
+      rain = question.land.run_from(start) else panic("it reaches a stream")
+      expect rain.stream == question.stream
+      for point in rain.path { widest = max(widest, point.distance_to_any(question.path)) }
+    }
+  }
+
+  widest
+}
+
 test "a dealt question is fair" {
   set_time_limit(3m)
   seed = each(0..48)
@@ -70,6 +87,33 @@ test "a dealt question is fair" {
     is_blamed = judge_pick(question, course.stream).misread() is not none
     expect is_blamed == (course.stream != question.stream)
   }
+}
+
+test "a drop between two ways down to one stream gives way to a fair one on the same landform" {
+  (once, twice) = (Skill { trouble: 1 }, Skill { trouble: 2 })
+  (progress, crest) = each(
+    (Progress { seed: 1309, answered: 3, focus: :valley, valley: twice }, Point(1451, 590)),
+    (Progress { seed: 1319, answered: 3, focus: :saddle, saddle: once }, Point(310, 979)),
+    (Progress { seed: 1058, answered: 3, focus: :ridge, ridge: twice }, Point(969, 977)),
+    (Progress { seed: 1005 }, Point(461, 337)),
+  )
+
+  question = deal(progress).question
+  expect question.drop.distance(crest) > 1.0
+  expect widest_parting(question) <= 140.0
+  expect is_beside(question.land, question.drop, progress.focus)
+  expect is_worth_tracing(question.land.ground, question.path, progress.focus)
+}
+
+test "a drop whose neighbors all take its way down is asked, and tracing the water passes" {
+  (seed, drop, stream, parting) =
+    each((1000, Point(302, 457), Stream.alder, 75.0), (41, Point(1078, 252), Stream.cedar, 42.0))
+
+  question = deal(Progress { seed: u32(seed) }).question
+  expect question.drop.distance(drop) < 1.0 and question.stream == stream
+  expect widest_parting(question).round() == parting
+  verdict = judge_sketch(question, shaky_tracing(question)) else panic("it reaches a stream")
+  expect verdict.wrong_turn is none
 }
 
 test "the same progress deals the same map, and an answer brings a new one" {

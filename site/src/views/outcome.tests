@@ -1,6 +1,8 @@
 import test_tabs { css }
 import ../helpers { drag_through, drawn, novice, open_drill, trace_uphill, trace_water }
-import ../rules/progress { Progress }
+import ../rules/geometry { Point }
+import ../rules/progress { Progress, Skill }
+import ../rules/runoff { path_from }
 
 with test_tabs
 
@@ -18,6 +20,16 @@ test "a good line is praised, the water's path shows only then, and the next map
   tab.click("Next map")
   [start] = drawn(tab, ".pen-line") else panic("the line is blank")
   expect start.distance(question.drop) > 1.0 and tab.count(css(".runoff")) == 0
+}
+
+test "a line that follows the water from under the edge of the marker is praised" {
+  set_time_limit(2m)
+  valley = Skill { trouble: 2 }
+  (tab, question) = open_drill(Progress { seed: 1309, answered: 3, focus: :valley, valley })
+  water = path_from(question.land.ground, question.drop + Point(10, 10))
+  drag_through(tab, List.filled_by(water.size / 6, i => water[i * 6]))
+  tab.click("Let it rain")
+  expect tab.texts(css(".task h2")) == ["That's where the water runs"]
 }
 
 test "a line that climbs is ringed once, where it first did, and can't be changed afterward" {
