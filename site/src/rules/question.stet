@@ -17,12 +17,19 @@ pub type Question {
   claim @path.size >= 2 and identical(@path[0], @drop)
   claim @land.stream_at(@path[@path.size - 1]) == @stream
   claim descends(@land.ground, @path)
-  claim is_clear_of_divides(@land, @drop, @stream)
+  claim is_clear_of_divides(@land, @drop, @path, @stream)
 
-// On a 10 m grid around the drop, all the rain within 30 m each way reaches the same stream.
-spec fn is_clear_of_divides(land: Land, drop: Point, stream: Stream) -> Bool {
+// On a 10 m grid around the drop, all the rain within 30 m each way reaches the same stream, and is
+// never more than 140 m from the model path on its way there.
+spec fn is_clear_of_divides(land: Land, drop: Point, path: [Point], stream: Stream) -> Bool {
   every east in -3..4 {
-    every south in -3..4 { land.drains_to(beside(drop, east, south)) == stream }
+    every south in -3..4 {
+      land.run_from(beside(drop, east, south)) is some(rain)
+        and rain.stream == stream
+        and every point in rain.path {
+          any water in path { point.distance(water) <= 140.0 }
+        }
+    }
   }
 }
 
@@ -38,12 +45,12 @@ pub fn ask(land: Land, drop: Point) -> Question? {
 
   run = try land.run_from(drop)
   if run.path.size < 2 or not neighbors_keep_near(land, drop, run.path) { return none }
-  if not neighbors_agree(land, drop, run.stream) { return none }
+  if not neighbors_agree(land, drop, run.path, run.stream) { return none }
   Question { land, drop, path: run.path, stream: run.stream }
 }
 
-fn neighbors_agree(land: Land, drop: Point, stream: Stream) -> Bool {
-  claim result == is_clear_of_divides(land, drop, stream)
+fn neighbors_agree(land: Land, drop: Point, path: [Point], stream: Stream) -> Bool {
+  claim result == is_clear_of_divides(land, drop, path, stream)
 
   reach = divide_margin / 10
   for east in -reach..reach + 1 {

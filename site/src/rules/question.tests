@@ -19,14 +19,19 @@ test "a drop is refused in a stream, or if it runs off the map" {
   expect ask(roof(), Point(600, 950)) is none
 }
 
-test "a drop is refused on the crest of a spur, though both sides feed the same stream" {
+test "a drop is refused within 30 m of a spur's crest, though both sides feed the same stream" {
   ground = Ground(101, 61, point => {
     spur = max(0.0, 1.0 - (point.x - 500.0).abs() / 200.0)
     0.02 * point.x + (point.y - 500.0).abs() * (0.2 + 0.1 * spur)
   })
 
   land = Land(ground, [Point(980, 500)])
-  expect neighbors_agree(land, Point(500, 100), :alder)
-  expect ask(land, Point(500, 100)) is none
-  expect ask(land, Point(560, 100)) is not none
+  for east in -3..4 {
+    for south in -3..4 {
+      expect land.drains_to(beside(Point(500, 100), east, south)) == :alder
+    }
+  }
+
+  for x in 471..=529 { expect ask(land, Point(F64(x), 100)) is none }
+  for x in [468.0, 532.0, 560.0] { expect ask(land, Point(x, 100)) is not none }
 }

@@ -89,6 +89,26 @@ test "a dealt question is fair" {
   }
 }
 
+test "every landform gets a fair map, to draw or to pick, whatever she has misread" {
+  set_time_limit(3m)
+  focus = each(Landform.all)
+  troubles = each(0..81)  // Its four digits in base 3 are the four landforms' trouble.
+  progress = Progress {
+    seed: u32(troubles * 4 + Int(focus)),
+    answered: troubles % 5,
+    focus,
+    hill: Skill { trouble: troubles % 3 },
+    valley: Skill { trouble: troubles / 3 % 3 },
+    ridge: Skill { trouble: troubles / 9 % 3 },
+    saddle: Skill { trouble: troubles / 27 },
+  }
+
+  question = deal(progress).question
+  expect widest_parting(question) <= 140.0
+  expect is_beside(question.land, question.drop, focus)
+  expect is_worth_tracing(question.land.ground, question.path, focus)
+}
+
 test "a drop between two ways down to one stream gives way to a fair one on the same landform" {
   (once, twice) = (Skill { trouble: 1 }, Skill { trouble: 2 })
   (progress, crest) = each(
