@@ -79,5 +79,3 @@ pub fn Land.run_from(self, drop: Point) -> Course? {
   arrival = try path.find_where(point => @stream_at(point) is not none)
   Course { stream: try @stream_at(path[arrival]), path: path[..arrival + 1] }
 }
-
-pub fn Land.drains_to(self, drop: Point) -> Stream? { @run_from(drop)?.stream }

@@ -11,7 +11,7 @@ test "a drop runs down its own side of the divide, and stops at the bank" {
   run = roof().run_from(Point(600, 300)) else panic("it reaches a stream")
   expect run.stream == :birch
   expect run.path[run.path.size - 1].distance(Point(886, 443)) < 5.0
-  expect roof().drains_to(Point(490, 300)) == :alder
+  expect roof().run_from(Point(490, 300))?.stream == :alder
 }
 
 test "a drop that leaves the map first reaches no stream" {

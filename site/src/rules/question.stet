@@ -7,6 +7,10 @@ import ./runoff { descends }
 // No drop is asked within this many meters of a divide. That's twice the radius of its marker.
 const divide_margin = 30
 
+// Rain that gets further than this from the model path has taken another way down, so it fell
+// beyond a divide, whichever stream it reaches. It's twice the most that a line may stray.
+const most_parting = 140.0
+
 pub type Question {
   pub readonly land: Land,
   pub readonly drop: Point,
@@ -26,10 +30,14 @@ spec fn is_clear_of_divides(land: Land, drop: Point, path: [Point], stream: Stre
     every south in -3..4 {
       land.run_from(beside(drop, east, south)) is some(rain)
         and rain.stream == stream
-        and every point in rain.path {
-          any water in path { point.distance(water) <= 140.0 }
-        }
+        and never_parts(rain.path, path)
     }
+  }
+}
+
+spec fn never_parts(rain: [Point], path: [Point]) -> Bool {
+  every point in rain {
+    any water in path { point.distance(water) <= 140.0 }
   }
 }
 
@@ -55,19 +63,26 @@ fn neighbors_agree(land: Land, drop: Point, path: [Point], stream: Stream) -> Bo
   reach = divide_margin / 10
   for east in -reach..reach + 1 {
     for south in -reach..reach + 1 {
-      if land.drains_to(beside(drop, east, south)) != stream { return false }
+      rain = land.run_from(beside(drop, east, south)) else return false
+      if rain.stream != stream or not takes_same_way(rain.path, path) { return false }
     }
   }
 
   true
 }
 
+fn takes_same_way(rain: [Point], path: [Point]) -> Bool {
+  claim result == never_parts(rain, path)
+
+  rain.all(point => path.any(water => point.distance(water) <= most_parting))
+}
+
 // How far from the model path a line may be, once it has traveled this far. Small errors add up,
 // so there's more room further on.
 pub fn leeway_after(traveled: F64) -> F64 { min(35.0 + traveled / 6.0, 70.0) }
 
-// The crest of a spur is a divide too, even if both its sides feed one stream. There, a line that
-// began a pen's width to one side could be read perfectly and still be marked wrong.
+// The four nearest neighbors have to keep well inside a line's leeway. Otherwise a line that began
+// a pen's width to one side could be read perfectly and still be marked wrong.
 fn neighbors_keep_near(land: Land, drop: Point, path: [Point]) -> Bool {
   for (east, south) in [(1, 0), (0, 1), (-1, 0), (0, -1)] {
     other = land.run_from(beside(drop, east, south)) else return false

@@ -28,10 +28,17 @@ test "a drop is refused within 30 m of a spur's crest, though both sides feed th
   land = Land(ground, [Point(980, 500)])
   for east in -3..4 {
     for south in -3..4 {
-      expect land.drains_to(beside(Point(500, 100), east, south)) == :alder
+      expect land.run_from(beside(Point(500, 100), east, south))?.stream == :alder
     }
   }
 
   for x in 471..=529 { expect ask(land, Point(F64(x), 100)) is none }
   for x in [468.0, 532.0, 560.0] { expect ask(land, Point(x, 100)) is not none }
+}
+
+test "rain may part from the path by exactly 140 m, but by no more, even if it comes back" {
+  path = [Point(0, 0), Point(0, 200), Point(0, 400)]
+  expect takes_same_way([Point(30, 0), Point(140, 200), Point(0, 540)], path)
+  expect not takes_same_way([Point(30, 0), Point(140.001, 200), Point(0, 400)], path)
+  expect not takes_same_way([Point(30, 0), Point(30, 200), Point(0, 540.001)], path)
 }

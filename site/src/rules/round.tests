@@ -78,7 +78,7 @@ test "a dealt question is fair" {
   var rng = random.new(seed)
   for _ in 0..60 {
     nearby = question.drop + heading(between(edit rng, 0, tau)) * between(edit rng, 0, 30)
-    expect question.land.drains_to(nearby) == question.stream
+    expect question.land.run_from(nearby)?.stream == question.stream
   }
 
   verdict = judge_sketch(question, shaky_tracing(question)) else panic("it reaches a stream")
