@@ -53,7 +53,11 @@ fn Progress.set_skill(edit self, landform: Landform, skill: Skill) {
   }
 }
 
-pub fn Progress.shading(self, landform: Landform) -> Int { shading_percent(@skill(landform).level) }
+pub fn Progress.shading(self, landform: Landform) -> Int {
+  claim result == [100, 60, 30, 0, 0][@skill(landform).level]
+
+  shading_percent(@skill(landform).level)
+}
 
 pub fn Progress.has_graduated(self) -> Bool {
   Landform.all.all(landform => @skill(landform).level == top_level)
@@ -68,27 +72,68 @@ pub fn Progress.extra(self, landform: Landform) -> Int {
 // Records the answer to a map, unless her progress has moved on since that was dealt, as it may
 // have in another tab. So no map counts twice.
 pub fn Progress.record(edit self, dealt_for: Progress, misread: Landform?) {
-  claim if old self == dealt_for { @answered == dealt_for.answered + 1 } else { self == old self }
-  claim if old self == dealt_for {
-    if misread is some(landform) {
-      @focus == landform and @right == old @right
-    } else {
-      @right == old @right + 1
-    }
+  spec is_current = old self == dealt_for
+  claim if not is_current { self == old self }
+  claim if is_current {
+    @answered == dealt_for.answered + 1 and @seed == dealt_for.seed
   }
+
+  // One attempt never counts for or against two landforms.
+  claim every other: Landform {
+    other == (misread else dealt_for.focus) or @skill(other) == (old self).skill(other)
+  }
+
+  claim if is_current and misread is some(landform) {
+    follows_misreading(self, dealt_for, landform)
+  }
+
+  claim if is_current and misread is none { follows_right_answer(self, dealt_for) }
 
   if self != dealt_for { return }
   if misread is some(landform) { @record_misread(landform) } else { @record_right() }
 }
 
+// The next map is about that landform, with more of it, up to six extra, and with no less shading.
+// She loses a level, and owes one more right answer, up to two.
+spec fn follows_misreading(now: Progress, was: Progress, landform: Landform) -> Bool {
+  (skill, earlier) = (now.skill(landform), was.skill(landform))
+  now.focus == landform
+    and (was.extra(landform) < now.extra(landform) <= 6 or now.extra(landform) == 6)
+    and now.shading(landform) >= was.shading(landform)
+    and skill.level == max(0, earlier.level - 1)
+    and skill.trouble == min(2, earlier.trouble + 1)
+    and skill.times_misread == earlier.times_misread + 1
+    and now.right == was.right
+}
+
+// The shading fades on the landform that she read, until it's gone. She gains a level, and owes one
+// right answer fewer.
+spec fn follows_right_answer(now: Progress, was: Progress) -> Bool {
+  (skill, earlier) = (now.skill(was.focus), was.skill(was.focus))
+  (now.shading(was.focus) < was.shading(was.focus) or now.shading(was.focus) == 0)
+    and skill.level == min(4, earlier.level + 1)
+    and skill.trouble == max(0, earlier.trouble - 1)
+    and skill.times_misread == earlier.times_misread
+    and now.right == was.right + 1
+    and every other: Landform {
+      other == now.focus or goes_before(now, was.focus, now.focus, other)
+    }
+}
+
+// Whichever is owed more goes first, then the lower level, and then the next after the last map's.
+spec fn goes_before(progress: Progress, last: Landform, one: Landform, other: Landform) -> Bool {
+  (its, others) = (progress.skill(one), progress.skill(other))
+  if its.trouble != others.trouble { return its.trouble > others.trouble }
+  if its.level != others.level { return its.level < others.level }
+  turns_until(one, last) < turns_until(other, last)
+}
+
+spec fn turns_until(landform: Landform, last: Landform) -> Int {
+  ahead = Int(landform) - Int(last)
+  if ahead > 0 { ahead } else { ahead + 4 }
+}
+
 fn Progress.record_right(edit self) {
-  spec was = old self
-
-  // The shading fades on the landform that she read, until it's gone, and on no other.
-  claim @shading(was.focus) < was.shading(was.focus) or @shading(was.focus) == 0
-  claim every other: Landform { other == was.focus or @skill(other) == was.skill(other) }
-  claim @answered == was.answered + 1 and @right == was.right + 1
-
   skill = @skill(@focus)
   level = min(top_level, skill.level + 1)
   @set_skill(@focus, Skill { ..skill, level, trouble: max(0, skill.trouble - 1) })
@@ -98,17 +143,6 @@ fn Progress.record_right(edit self) {
 }
 
 fn Progress.record_misread(edit self, landform: Landform) {
-  spec was = old self
-
-  // The next map is about that landform, and has more of it, up to a limit of six extra.
-  claim @focus == landform
-  claim @extra(landform) > was.extra(landform) or @extra(landform) == 6
-  claim @shading(landform) >= was.shading(landform)
-
-  // One attempt never counts against two landforms.
-  claim every other: Landform { other == landform or @skill(other) == was.skill(other) }
-  claim @answered == was.answered + 1 and @right == was.right
-
   skill = @skill(landform)
   (level, trouble) = (max(0, skill.level - 1), min(most_trouble, skill.trouble + 1))
   @set_skill(landform, Skill { level, trouble, times_misread: skill.times_misread + 1 })
