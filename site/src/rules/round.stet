@@ -20,6 +20,10 @@ pub fn Round.focus(self) -> Landform { @dealt_for.focus }
 pub fn Round.shading(self) -> Int { @dealt_for.shading(@focus()) }
 
 pub fn deal(progress: Progress) -> Round {
+  claim result.dealt_for == progress and result.shading() == progress.shading(progress.focus)
+  claim (result.task == :pick) == (progress.answered % 3 == 2)
+  claim before invent(_, recipe) { recipe == recipe_for(progress) }
+
   number = progress.answered + 1
   task: Task = if number % 3 == 0 { :pick } else { :draw }
   var rng = random.stream(progress.seed, number)
@@ -38,6 +42,21 @@ fn recipe_for(progress: Progress) -> Recipe {
     valleys: 3 + progress.extra(:valley) * 3 / 2,
     ridges: 1 + progress.extra(:ridge),
     saddles: progress.extra(:saddle),
+  }
+}
+
+// With each extra, the generator is asked for more of that same landform.
+pub proof fn extras_reach_the_recipe(was: Progress, now: Progress, landform: Landform) {
+  require now.extra(landform) > was.extra(landform)
+  claim amount_in(recipe_for(now), landform) > amount_in(recipe_for(was), landform)
+}
+
+spec fn amount_in(recipe: Recipe, landform: Landform) -> Int {
+  match landform {
+    :hill => recipe.hills
+    :valley => recipe.valleys
+    :ridge => recipe.ridges
+    :saddle => recipe.saddles
   }
 }
 
