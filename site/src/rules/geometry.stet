@@ -11,8 +11,15 @@ pub fn heading(angle: F64) -> Point { Point(angle.cos(), angle.sin()) }
 pub fn Point.dot(self, other: Point) -> F64 { @x * other.x + @y * other.y }
 pub fn Point.length(self) -> F64 { @dot(self).sqrt() }
 pub fn Point.angle(self) -> F64 { @y.atan2(@x) }
-pub fn Point.distance(self, other: Point) -> F64 { (self - other).length() }
 pub fn Point.toward(self, other: Point, share: F64) -> Point { self + (other - self) * share }
+
+pub fn Point.distance(self, other: Point) -> F64 {
+  spec east = @x - other.x
+  spec south = @y - other.y
+  claim identical(result, (east * east + south * south).sqrt())
+
+  (self - other).length()
+}
 
 // A quarter turn clockwise.
 pub fn Point.across(self) -> Point { Point(-@y, @x) }
@@ -37,8 +44,18 @@ pub fn Point.distance_to_any(self, points: [Point]) -> F64 {
   nearest
 }
 
+// How far along the line its point at this position is.
+pub spec fn traveled_to(line: [Point], at: Int) -> F64 {
+  require at < line.size
+
+  if at <= 0 { 0.0 } else { traveled_to(line, at - 1) + line[at].distance(line[at - 1]) }
+}
+
 // How far along the line each of its points is.
 pub fn distances_along(line: [Point]) -> List<F64> {
+  claim result.size == line.size
+  claim every at, traveled in result { identical(traveled, traveled_to(line, at)) }
+
   var distances = List<F64>(), total = 0.0
   for i, point in line {
     if i > 0 { total += point.distance(line[i - 1]) }

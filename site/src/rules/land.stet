@@ -66,6 +66,11 @@ pub fn Land.stream_at(self, point: Point) -> Stream? {
   @wet_posts[row * @ground.columns + column]
 }
 
+// No point of the line is in a stream, except perhaps its last.
+pub spec fn is_dry_until_end(land: Land, line: [Point]) -> Bool {
+  every at in 0..line.size - 1 { land.stream_at(line[at]) is none }
+}
+
 // The path of a raindrop as far as the first stream that it meets, or none if it meets none.
 pub fn Land.run_from(self, drop: Point) -> Course? {
   claim if result is some(run) {
@@ -73,7 +78,10 @@ pub fn Land.run_from(self, drop: Point) -> Course? {
       and identical(run.path[0], drop)
       and descends(@ground, run.path)
       and @stream_at(run.path[run.path.size - 1]) == run.stream
+      and is_dry_until_end(self, run.path)
   }
+
+  claim (result is none) == path_from(@ground, drop).all(point => @stream_at(point) is none)
 
   path = path_from(@ground, drop)
   arrival = try path.find_where(point => @stream_at(point) is not none)

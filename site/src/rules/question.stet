@@ -1,7 +1,7 @@
 // A raindrop that is fair to ask about. The page can only ask a Question, and this file is the
 // only one that can make one.
-import ./geometry { Point, distances_along }
-import ./land { Land, Stream }
+import ./geometry { Point, distances_along, traveled_to }
+import ./land { Land, Stream, is_dry_until_end }
 import ./runoff { descends }
 
 // No drop is asked within this many meters of a divide. That's twice the radius of its marker.
@@ -17,18 +17,22 @@ pub type Question {
   pub readonly path: List<Point>,
   pub readonly stream: Stream,
 }
-  // The model path leads from the drop to its stream, and never goes uphill on the way.
+  // The model path leads from the drop to the first stream that it meets, and never goes uphill.
   claim @path.size >= 2 and identical(@path[0], @drop)
-  claim @land.stream_at(@path[@path.size - 1]) == @stream
+  claim @land.stream_at(@path[@path.size - 1]) == @stream and is_dry_until_end(@land, @path)
   claim descends(@land.ground, @path)
+  claim @land.run_from(@drop) is some(run) and identical(run.path, @path)
   claim is_clear_of_divides(@land, @drop, @path, @stream)
+  claim has_room_for_a_pen(@land, @drop, @path)
 
 // On a 10 m grid around the drop, all the rain within 30 m each way reaches the same stream, and is
-// never more than 140 m from the model path on its way there.
+// never more than 140 m from the model path on its way there. This lays out its own grid, so
+// that a slip in the code's can't go unnoticed.
 spec fn is_clear_of_divides(land: Land, drop: Point, path: [Point], stream: Stream) -> Bool {
   every east in -3..4 {
     every south in -3..4 {
-      land.run_from(beside(drop, east, south)) is some(rain)
+      land.run_from(Point { x: drop.x + F64(east) * 10.0, y: drop.y + F64(south) * 10.0 })
+          is some(rain)
         and rain.stream == stream
         and never_parts(rain.path, path)
     }
@@ -41,6 +45,26 @@ spec fn never_parts(rain: [Point], path: [Point]) -> Bool {
   }
 }
 
+// Rain from 10 m east, south, west and north never strays by more than 70% of what a line may.
+spec fn has_room_for_a_pen(land: Land, drop: Point, path: [Point]) -> Bool {
+  every offset in [Point(10, 0), Point(0, 10), Point(-10, 0), Point(0, -10)] {
+    land.run_from(drop + offset) is some(rain) and keeps_well_inside(rain.path, path)
+  }
+}
+
+spec fn keeps_well_inside(rain: [Point], path: [Point]) -> Bool {
+  every at, point in rain {
+    any water in path { point.distance(water) <= stray_limit(rain, at) * 0.7 }
+  }
+}
+
+// A line may stray 35 m at its start, and a meter more for every six that it travels, up to 70 m.
+pub spec fn stray_limit(line: [Point], at: Int) -> F64 {
+  require at < line.size
+
+  min(35.0 + traveled_to(line, at) / 6.0, 70.0)
+}
+
 fn beside(drop: Point, east: Int, south: Int) -> Point {
   drop + Point(F64(east), F64(south)) * 10.0
 }
@@ -50,6 +74,13 @@ pub fn ask(land: Land, drop: Point) -> Question? {
   claim if result is some(question) {
     identical(question.land, land) and identical(question.drop, drop)
   }
+
+  // A drop is refused for no other reason.
+  claim (result is not none)
+    == (land.run_from(drop) is some(water)
+      and water.path.size >= 2
+      and is_clear_of_divides(land, drop, water.path, water.stream)
+      and has_room_for_a_pen(land, drop, water.path))
 
   run = try land.run_from(drop)
   if run.path.size < 2 or not neighbors_keep_near(land, drop, run.path) { return none }
@@ -84,11 +115,22 @@ pub fn leeway_after(traveled: F64) -> F64 { min(35.0 + traveled / 6.0, 70.0) }
 // The four nearest neighbors have to keep well inside a line's leeway. Otherwise a line that began
 // a pen's width to one side could be read perfectly and still be marked wrong.
 fn neighbors_keep_near(land: Land, drop: Point, path: [Point]) -> Bool {
+  claim result == has_room_for_a_pen(land, drop, path)
+
   for (east, south) in [(1, 0), (0, 1), (-1, 0), (0, -1)] {
     other = land.run_from(beside(drop, east, south)) else return false
-    for i, traveled in distances_along(other.path) {
-      if other.path[i].distance_to_any(path) > leeway_after(traveled) * 0.7 { return false }
-    }
+    if not keeps_near(other.path, path) { return false }
+  }
+
+  true
+}
+
+fn keeps_near(rain: [Point], path: [Point]) -> Bool {
+  claim result == keeps_well_inside(rain, path)
+
+  for at, traveled in distances_along(rain) {
+    limit = leeway_after(traveled) * 0.7
+    if not path.any(water => rain[at].distance(water) <= limit) { return false }
   }
 
   true
