@@ -3,7 +3,7 @@
 import ./geometry { Point, length_of }
 import ./ground { Ground }
 import ./landforms { Landform, Saddle, followed }
-import ./question { Question, leeway_after }
+import ./question { Question, leeway_after, stray_limit }
 
 pub table Fault  | landform: Landform {
   climbs_hill    | :hill
@@ -28,22 +28,40 @@ const summit_reach = 150.0
 // A line's direction is taken over this many meters, which is more than a wobble.
 const stride = 30.0
 
+// What the rules ask of a line's point: that it's at most 5 m above any point so far, has strayed
+// no further than the limit, and isn't in a wrong stream. This is kept apart from the code that
+// judges.
+pub spec fn is_good_at(question: Question, line: [Point], at: Int) -> Bool {
+  require 0 <= at < line.size
+
+  (land, point) = (question.land, line[at])
+  has_not_climbed = every earlier in 0..at + 1 {
+    land.ground.height_at(point) - land.ground.height_at(line[earlier]) <= 5.0
+  }
+
+  has_not_strayed = any water in question.path { point.distance(water) <= stray_limit(line, at) }
+  has_not_climbed
+    and has_not_strayed
+    and (land.stream_at(point) is none or land.stream_at(point) == question.stream)
+}
+
 // What's wrong with the line at its last point, if anything.
 pub fn fault_at_tip(question: Question, line: [Point]) -> Fault? {
   require line.size >= 1
-  claim (result is none) == is_sound(question, line)
+  claim (result is none) == is_good_at(question, line, line.size - 1)
 
   if is_sound(question, line) { none } else { diagnose(question, line) }
 }
 
 // The line's tip hasn't climbed, is near the model path, and isn't in a wrong stream.
-pub fn is_sound(question: Question, line: [Point]) -> Bool {
+fn is_sound(question: Question, line: [Point]) -> Bool {
   require line.size >= 1
 
   tip = line[line.size - 1]
   ground = question.land.ground
+  leeway = leeway_after(length_of(line))
   line.all(earlier => ground.height_at(tip) - ground.height_at(earlier) <= forgiven_climb)
-    and tip.distance_to_any(question.path) <= leeway_after(length_of(line))
+    and question.path.any(water => tip.distance(water) <= leeway)
     and (question.land.stream_at(tip) else question.stream) == question.stream
 }
 

@@ -5,6 +5,9 @@ pub Point is vector
 
 pub fn Point.new(x: F64, y: F64) -> Point { Point { x, y } }
 
+// Proofs about rounding need a range. This one is 1,000 km, and a map is 1.6 km across.
+pub spec fn is_in_range(point: Point) -> Bool { point.x.abs() <= 1e6 and point.y.abs() <= 1e6 }
+
 // The direction that is `angle` radians clockwise from east.
 pub fn heading(angle: F64) -> Point { Point(angle.cos(), angle.sin()) }
 

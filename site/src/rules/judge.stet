@@ -1,7 +1,11 @@
 // Blames an attempt on its first wrong turn, and on nothing else.
-import ./faults { Fault, fault_at_tip, is_sound, parting }
-import ./geometry { Point }
-import ./question { Question }
+import ./faults { Fault, fault_at_tip, is_good_at, parting }
+import ./geometry { Point, is_in_range, traveled_to }
+import ./ground { Ground }
+import ./question { Question, stray_limit }
+import ./runoff { descends }
+
+part proofs/judge
 
 // `at` is the position in the line of the first point that's wrong.
 pub data WrongTurn { at: Size, fault: Fault }
@@ -11,7 +15,8 @@ pub fn first_wrong_turn(question: Question, line: [Point]) -> WrongTurn? {
     turn.at < line.size and fault_at_tip(question, line[..turn.at + 1]) == turn.fault
   }
 
-  claim every at in 0..(result?.at else line.size) { is_sound(question, line[..at + 1]) }
+  claim every at in 0..(result?.at else line.size) { is_good_at(question, line, at) }
+  claim if result is some(turn) { not is_good_at(question, line, turn.at) }
 
   // A line that touches a wrong stream is never passed.
   claim if result is none {
@@ -30,11 +35,37 @@ pub fn first_wrong_turn(question: Question, line: [Point]) -> WrongTurn? {
     }
   }
 
+  // Nor one that's ever more than 70 m from the model path, however long it is.
+  claim if result is none {
+    every point in line {
+      any water in question.path { point.distance(water) <= 70.0 }
+    }
+  }
+
   for at in 0..line.size {
+    invariant every earlier in 0..at { is_good_at(question, line, earlier) }
+
+    proof goodness_ignores_the_rest(question, line, at + 1, at)
     if fault_at_tip(question, line[..at + 1]) is some(fault) { return WrongTurn { at, fault } }
   }
 
   none
+}
+
+// The path that's shown as the answer would itself be passed. The ranges rule out an infinity.
+pub proof fn the_water_passes(question: Question) {
+  require has_ordinary_numbers(question)
+  claim if first_wrong_turn(question, question.path) returns blame { blame is none }
+
+  prove every at in 0..question.path.size { is_good_at(question, question.path, at) } by {
+    water_is_good_at(question, at)
+  }
+}
+
+spec fn has_ordinary_numbers(question: Question) -> Bool {
+  every point in question.path {
+    is_in_range(point) and question.land.ground.height_at(point).abs() <= 1e6
+  }
 }
 
 // Once a line has gone wrong, nothing that's drawn after it can move the blame or add to it.
@@ -44,6 +75,12 @@ pub proof fn later_turns_do_not_count(question: Question, line: [Point], drawn: 
     if first_wrong_turn(question, line) returns in_the_end {
       so_far is none or in_the_end == so_far
     }
+  }
+
+  prove every at in 0..drawn {
+    is_good_at(question, line[..drawn], at) == is_good_at(question, line, at)
+  } by {
+    goodness_ignores_the_rest(question, line, drawn, at)
   }
 }
 

@@ -33,6 +33,17 @@ test "a line that falls, but not square to the contours, cuts across the slope" 
   expect blame(roof(), [Point(700, 300), Point(700, 600)]) == (Fault.cuts_across, Point(700, 350))
 }
 
+test "a line may stray exactly 70 m once it has come far enough, and no more" {
+  // The water runs due east along y = 300, and these lines drift south of it without climbing.
+  ground = Ground(101, 61, point => {
+    0.2 * (point.x - 900.0).abs() - if point.x >= 900.0 { 0.001 * point.y } else { 0.0 }
+  })
+
+  land = Land(ground, [Point(900, 20)])
+  expect blame(land, [Point(100, 300), Point(700, 370)]) is none
+  expect blame(land, [Point(100, 300), Point(700, 370.01)]) == (Fault.cuts_across, Point(700, 370))
+}
+
 test "a line over a saddle is blamed on the saddle, whether it comes from above or below" {
   expect fault_of(pass(), [Point(545, 420), Point(500, 500), Point(110, 520)]) == :crosses_saddle
   expect fault_of(pass(), [Point(570, 500), Point(110, 500)]) == :crosses_saddle

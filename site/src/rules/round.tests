@@ -1,6 +1,7 @@
 import math { tau }
 import ./chance { between }
 import ./geometry { distances_along, heading, steps_between }
+import ./judge { first_wrong_turn }
 import ./land { Stream }
 import ./progress { Skill }
 import ./runoff { path_from }
@@ -105,6 +106,7 @@ test "every landform gets a fair map, to draw or to pick, whatever she has misre
 
   question = deal(progress).question
   expect widest_parting(question) <= 140.0
+  expect first_wrong_turn(question, question.path) is none
   expect is_beside(question.land, question.drop, focus)
   expect is_worth_tracing(question.land.ground, question.path, focus)
 }
