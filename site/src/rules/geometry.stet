@@ -1,12 +1,14 @@
 // Points and lines on the map. All distances are in meters, with x to the east and y to the south.
 
+part proofs/geometry
+
 pub data Point { x: F64, y: F64 }
 pub Point is vector
 
 pub fn Point.new(x: F64, y: F64) -> Point { Point { x, y } }
 
-// Proofs about rounding need a range. This one is 1,000 km, and a map is 1.6 km across.
-pub spec fn is_in_range(point: Point) -> Bool { point.x.abs() <= 1e6 and point.y.abs() <= 1e6 }
+// Proofs about rounding need a range. This one is 10 km each way, which holds the largest Ground.
+pub spec fn is_in_range(point: Point) -> Bool { point.x.abs() <= 1e4 and point.y.abs() <= 1e4 }
 
 // The direction that is `angle` radians clockwise from east.
 pub fn heading(angle: F64) -> Point { Point(angle.cos(), angle.sin()) }
@@ -70,8 +72,36 @@ pub fn distances_along(line: [Point]) -> List<F64> {
 
 pub fn length_of(line: [Point]) -> F64 { distances_along(line).last() else 0.0 }
 
-// Even steps of at most `longest`, which leave out `from` and end at `to`.
+// Each point is within 5 m of the one before, with a millimeter allowed for rounding.
+pub spec fn has_no_gaps(line: [Point]) -> Bool {
+  every at in 1..line.size { line[at].distance(line[at - 1]) <= 5.001 }
+}
+
+// Even steps of at most `longest`, which leave out `from` and end exactly at `to`.
 pub fn steps_between(from: Point, to: Point, longest: F64) -> List<Point> {
-  count = (from.distance(to) / longest).ceil().to_int_clamped(0, 10_000)
-  List.filled_by(count, i => from.toward(to, F64(i + 1) / F64(count)))
+  claim result.size >= 1 and identical(result[result.size - 1], to)
+  claim if longest == 5.0 and is_in_range(from) and is_in_range(to) { has_no_gaps([from] + result) }
+
+  count = (from.distance(to) / longest).ceil().to_int_clamped(1, 10_000)
+  steps = List.filled_by(count, i => after_steps(from, to, i + 1, count))
+  prove if longest == 5.0 and is_in_range(from) and is_in_range(to) {
+    every i in 0..count {
+      after_steps(from, to, i + 1, count).distance(after_steps(from, to, i, count)) <= 5.001
+    }
+  } by {
+    all_steps_are_short(from, to, count)
+  }
+
+  steps
+}
+
+// The ends are given as they are, since working them out would round them.
+fn after_steps(from: Point, to: Point, taken: Int, count: Int) -> Point {
+  if taken == 0 {
+    from
+  } else if taken == count {
+    to
+  } else {
+    from.toward(to, F64(taken) / F64(count))
+  }
 }

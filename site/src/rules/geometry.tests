@@ -11,4 +11,7 @@ expect distances_along([Point(0, 0), Point(3, 4), Point(3, 6)]) == [0.0, 5.0, 7.
 expect length_of([]) == 0.0
 
 expect steps_between(Point(0, 0), Point(8, 0), 5.0) == [Point(4, 0), Point(8, 0)]
-expect steps_between(Point(1, 1), Point(1, 1), 5.0).is_empty()
+expect steps_between(Point(1, 1), Point(1, 1), 5.0) == [Point(1, 1)]
+
+// In floats, 1.1 + (0.1 - 1.1) isn't 0.1.
+expect steps_between(Point(1.1, 0), Point(0.1, 0), 5.0) == [Point(0.1, 0)]
