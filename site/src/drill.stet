@@ -19,7 +19,7 @@ live saved =
 pub live progress = @saved.value
 
 pub var round = deal(@progress)
-pub var sketch = Sketch(@round.question.drop)
+pub var sketch = Sketch(@round.question)
 pub var answering_by: Task = @round.task
 pub var verdict: Verdict? = none
 
@@ -41,7 +41,7 @@ pub var rounds_started = 0
 
 fn start_round() {
   @round = deal(@progress)
-  @sketch = Sketch(@round.question.drop)
+  @sketch = Sketch(@round.question)
   @answering_by = @round.task
   @verdict = none
   @lens = :map
@@ -71,7 +71,7 @@ pub fn toggle_zoom() {
 
 pub fn answer_by(way: Task) { @answering_by = way }
 
-pub fn draw_to(target: Point) { @sketch.draw_to(@round.question.land, target) }
+pub fn draw_to(target: Point) { @sketch.draw_to(target) }
 
 // A close-up moves only between strokes, so that the map never slides under the pen.
 pub fn lift_pen() {
@@ -85,11 +85,11 @@ pub fn undo() {
 }
 
 pub fn clear() {
-  @sketch = Sketch(@round.question.drop)
+  @sketch = Sketch(@round.question)
   lift_pen()
 }
 
-pub fn submit_line() { settle(judge_sketch(@round.question, @sketch) else return) }
+pub fn submit_line() { settle(judge_sketch(@sketch) else return) }
 pub fn pick(stream: Stream) { settle(judge_pick(@round.question, stream)) }
 
 // Each map takes one answer.

@@ -15,6 +15,7 @@ pub fn heading(angle: F64) -> Point { Point(angle.cos(), angle.sin()) }
 
 pub fn Point.dot(self, other: Point) -> F64 { @x * other.x + @y * other.y }
 pub fn Point.length(self) -> F64 { @dot(self).sqrt() }
+pub fn Point.is_finite(self) -> Bool { @x.is_finite() and @y.is_finite() }
 pub fn Point.angle(self) -> F64 { @y.atan2(@x) }
 pub fn Point.toward(self, other: Point, share: F64) -> Point { self + (other - self) * share }
 

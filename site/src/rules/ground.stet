@@ -1,5 +1,5 @@
 // The heights of the land. Contours, shading, streams and runoff are all read from one Ground.
-import ./geometry { Point }
+import ./geometry { Point, is_in_range }
 
 // The distance between neighboring survey posts.
 pub const post_spacing = 10.0
@@ -29,11 +29,15 @@ pub fn Ground.corner(self) -> Point { post_position(@columns - 1, @rows - 1) }
 
 // The distance to the nearest edge, which is negative for a point outside.
 pub fn Ground.depth_inside(self, point: Point) -> F64 {
+  claim if result >= 0.0 { is_in_range(point) }
+
   corner = @corner()
   min(min(point.x, corner.x - point.x), min(point.y, corner.y - point.y))
 }
 
 pub fn Ground.nearest_inside(self, point: Point) -> Point {
+  claim if point.is_finite() { is_in_range(result) }
+
   corner = @corner()
   Point(point.x.clamp(0.0, corner.x), point.y.clamp(0.0, corner.y))
 }

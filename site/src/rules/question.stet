@@ -1,6 +1,6 @@
 // A raindrop that is fair to ask about. The page can only ask a Question, and this file is the
 // only one that can make one.
-import ./geometry { Point, distances_along, traveled_to }
+import ./geometry { Point, distances_along, is_in_range, traveled_to }
 import ./land { Land, Stream, is_dry_until_end }
 import ./runoff { descends }
 
@@ -18,7 +18,7 @@ pub type Question {
   pub readonly stream: Stream,
 }
   // The model path leads from the drop to the first stream that it meets, and never goes uphill.
-  claim @path.size >= 2 and identical(@path[0], @drop)
+  claim @path.size >= 2 and identical(@path[0], @drop) and is_in_range(@drop)
   claim @land.stream_at(@path[@path.size - 1]) == @stream and is_dry_until_end(@land, @path)
   claim descends(@land.ground, @path)
   claim @land.run_from(@drop) is some(run) and identical(run.path, @path)
@@ -69,7 +69,8 @@ fn beside(drop: Point, east: Int, south: Int) -> Point {
   drop + Point(F64(east), F64(south)) * 10.0
 }
 
-// Returns none if the drop is in a stream, reaches none, or is too close to a divide to judge.
+// Returns none if the drop is off the map or in a stream, reaches none, or is too close to a divide
+// to judge.
 pub fn ask(land: Land, drop: Point) -> Question? {
   claim if result is some(question) {
     identical(question.land, land) and identical(question.drop, drop)
@@ -77,11 +78,13 @@ pub fn ask(land: Land, drop: Point) -> Question? {
 
   // A drop is refused for no other reason.
   claim (result is not none)
-    == (land.run_from(drop) is some(water)
+    == (land.ground.depth_inside(drop) > 0.0
+      and land.run_from(drop) is some(water)
       and water.path.size >= 2
       and is_clear_of_divides(land, drop, water.path, water.stream)
       and has_room_for_a_pen(land, drop, water.path))
 
+  if not (land.ground.depth_inside(drop) > 0.0) { return none }
   run = try land.run_from(drop)
   if run.path.size < 2 or not neighbors_keep_near(land, drop, run.path) { return none }
   if not neighbors_agree(land, drop, run.path, run.stream) { return none }

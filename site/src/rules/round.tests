@@ -43,11 +43,11 @@ fn worst_rise(ground: Ground, path: [Point]) -> F64 {
 
 // Follows the water on down its stream, while swaying 6 m to each side.
 fn shaky_tracing(question: Question) -> Sketch {
-  var sketch = Sketch(question.drop)
+  var sketch = Sketch(question)
   water = path_from(question.land.ground, question.drop)
   for i, traveled in distances_along(water) {
     sideways = question.land.ground.fall_at(water[i]).unit().across()
-    sketch.draw_to(question.land, water[i] + sideways * 6.0 * (traveled / 15.0).sin())
+    sketch.draw_to(water[i] + sideways * 6.0 * (traveled / 15.0).sin())
   }
 
   sketch
@@ -82,7 +82,7 @@ test "a dealt question is fair" {
     expect question.land.run_from(nearby)?.stream == question.stream
   }
 
-  verdict = judge_sketch(question, shaky_tracing(question)) else panic("it reaches a stream")
+  verdict = judge_sketch(shaky_tracing(question)) else panic("it reaches a stream")
   expect verdict.wrong_turn is none
   for course in question.land.courses {
     is_blamed = judge_pick(question, course.stream).misread() is not none
@@ -134,7 +134,7 @@ test "a drop whose neighbors all take its way down is asked, and tracing the wat
   question = deal(Progress { seed: u32(seed) }).question
   expect question.drop.distance(drop) < 1.0 and question.stream == stream
   expect widest_parting(question).round() == parting
-  verdict = judge_sketch(question, shaky_tracing(question)) else panic("it reaches a stream")
+  verdict = judge_sketch(shaky_tracing(question)) else panic("it reaches a stream")
   expect verdict.wrong_turn is none
 }
 

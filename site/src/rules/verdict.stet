@@ -15,14 +15,14 @@ pub data Verdict { task: Task, line: List<Point>, reached: Stream, wrong_turn: W
 pub fn Verdict.misread(self) -> Landform? { @wrong_turn.map(turn => turn.fault.landform) }
 
 // A line that hasn't reached a stream isn't an answer yet.
-pub fn judge_sketch(question: Question, sketch: Sketch) -> Verdict? {
+pub fn judge_sketch(sketch: Sketch) -> Verdict? {
   claim (result is none) == (sketch.reached is none)
   claim if result is some(verdict) {
-    verdict.wrong_turn == first_wrong_turn(question, sketch.line)
+    verdict.wrong_turn == first_wrong_turn(sketch.question, sketch.line)
   }
 
   reached = try sketch.reached
-  wrong_turn = first_wrong_turn(question, sketch.line)
+  wrong_turn = first_wrong_turn(sketch.question, sketch.line)
   Verdict { task: :draw, line: sketch.line, reached, wrong_turn }
 }
 

@@ -1,6 +1,13 @@
 // The lemmas which show that rounding can't leave a gap in a line.
 part of geometry
 
+// A line can be carried on by any number of the steps from its last point.
+pub proof fn joins_without_a_gap(line: [Point], steps: [Point], taken: Int) {
+  require line.size >= 1 and 0 <= taken <= steps.size
+  require has_no_gaps(line) and has_no_gaps([line[line.size - 1]] + steps)
+  claim has_no_gaps(line + steps[..taken])
+}
+
 proof fn all_steps_are_short(from: Point, to: Point, count: Int) {
   require is_in_range(from) and is_in_range(to)
   require count == (from.distance(to) / 5.0).ceil().to_int_clamped(1, 10_000)
