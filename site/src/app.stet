@@ -10,6 +10,12 @@ import ./views/map_bar { MapBar }
 import ./views/outcome { Outcome }
 import ./views/skills { Skills }
 
+// Her progress is erased only after she has agreed to that.
+claim before drill.start_over() { dialog.confirm returned true }
+
+// Only an answer or starting over changes what's saved.
+claim never uses Storage.set except [drill.submit_line, drill.pick, drill.start_over]
+
 var shows_guide = false
 var listener = shortcuts.Listener()
 

@@ -23,6 +23,9 @@ pub var sketch = Sketch(@round.question)
 pub var answering_by: Task = @round.task
 pub var verdict: Verdict? = none
 
+// Her line is on the map that's showing.
+tested claim @sketch.question.drop == @round.question.drop
+
 pub live is_drawing = @verdict is none and @answering_by == :draw
 pub live is_picking = @verdict is none and @answering_by == :pick
 
