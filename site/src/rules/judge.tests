@@ -77,6 +77,25 @@ test "a line that goes up a dry valley, or out of it, is blamed on the valley" {
   expect fault_of(dry, [Point(900, 300), Point(900, 400), Point(700, 420)]) == :leaves_valley
 }
 
+test "a line that comes down a slope into a valley, and then leaves it, is blamed on the valley" {
+  dry = Land(roof().ground, [Point(100, 20), Point(900, 700)])
+  expect fault_of(dry, [Point(700, 200), Point(900, 300), Point(900, 450), Point(700, 470)])
+    == :leaves_valley
+}
+
+test "a line up a ridge is blamed on the ridge until it's within 150 m of the summit" {
+  slope = roof().ground
+  ground = Ground(101, 101, point => slope.height_at(point) - 0.2 * max(0.0, 200.0 - point.y))
+  land = Land(ground, [Point(100, 220), Point(900, 220)])
+  expect land.summits == [Point(500, 200)]
+  expect fault_of(land, [Point(535, 400), Point(530, 200)]) == :climbs_ridge
+  expect fault_of(land, [Point(535, 380), Point(530, 200)]) == :climbs_hill
+}
+
+test "a line that runs beside a saddle's divide, and never toward it, follows the ridge" {
+  expect fault_of(pass(), [Point(540, 470), Point(540, 800)]) == :follows_ridge
+}
+
 test "a line with two wrong turns is blamed on whichever came first" {
   drop = Point(535, 300)
   expect fault_of(roof(), [drop, Point(510, 600), Point(510, 100)]) == :follows_ridge

@@ -107,6 +107,7 @@ test "every landform gets a fair map, to draw or to pick, whatever she has misre
   question = deal(progress).question
   expect widest_parting(question) <= 140.0
   expect first_wrong_turn(question, question.path) is none
+  expect question.land.ground.fall_at(question.drop).length() >= 0.12
   expect is_beside(question.land, question.drop, focus)
   expect is_worth_tracing(question.land.ground, question.path, focus)
 }

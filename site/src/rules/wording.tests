@@ -1,5 +1,5 @@
 import ./geometry { Point }
-import ./judge { first_wrong_turn, wrong_stretch }
+import ./judge { WrongTurn, first_wrong_turn, wrong_stretch }
 import ./question { ask }
 import ./samples { line_through, roof }
 
@@ -17,4 +17,25 @@ test "the figures in a verdict match the ground" {
   expect finding(question, verdict)
     == "Its first wrong turn is at the red ring, 75 m along, where it has risen 6 m."
   expect wrong_stretch(question, line, turn) == line_through([Point(740, 330), Point(720, 315)])
+}
+
+fn told_and_counted(fault: Fault) -> (Text, Landform?) {
+  verdict = Verdict {
+    task: :draw,
+    line: [Point(0, 0)],
+    reached: :birch,
+    wrong_turn: WrongTurn { at: 0, fault },
+  }
+
+  (headline(verdict), verdict.misread())
+}
+
+test told_and_counted {
+  :climbs_hill    => ("Your line climbs a hillside", :hill)
+  :climbs_valley  => ("Your line climbs up a valley", :valley)
+  :climbs_ridge   => ("Your line climbs up a ridge", :ridge)
+  :follows_ridge  => ("Your line follows a ridge", :ridge)
+  :crosses_saddle => ("Your line takes a saddle the wrong way", :saddle)
+  :leaves_valley  => ("Your line leaves the valley floor", :valley)
+  :cuts_across    => ("Your line cuts across the slope", :hill)
 }

@@ -1,5 +1,5 @@
 import test_tabs { css }
-import ../helpers { drawn, map, novice, open_drill, trace_water }
+import ../helpers { drag_through, drawn, map, novice, open_drill, trace_water }
 import ../rules/progress { Progress }
 
 with test_tabs
@@ -33,4 +33,24 @@ test "switching between the two ways keeps her line, and a stream can be picked 
   tab.pointer_down()
   tab.pointer_up()
   expect tab.texts(css(".task h2")) == ["That's where the water runs"]
+}
+
+test "a wrong stream is marked wrong whether it's picked on the map or by its key" {
+  set_time_limit(2m)
+  is_by_key = each(false, true)
+  (tab, question) = open_drill(Progress { ..novice, answered: 2 })
+
+  // The test of the shortcuts already picks Birch Creek.
+  wrong = question.land.courses.last_where(
+    course => course.stream != question.stream and course.stream != :birch
+  ) else panic("there are three streams or more")
+  if is_by_key {
+    tab.focus(map())
+    tab.press(wrong.stream.letter.lower_ascii())
+  } else {
+    drag_through(tab, [wrong.path[10]])
+  }
+
+  expect tab.texts(css(".task h2")) == ["It doesn't reach {wrong.stream.title}"]
+  expect tab.texts(css(".score")) == ["0 of 3 right"]
 }

@@ -88,6 +88,20 @@ test "a map that's answered in one tab can't be answered again in another" {
   expect other.texts(css(".score")) == ["1 of 1 right"]
 }
 
+test "a verdict stays to be read while another tab answers the next map" {
+  set_time_limit(2m)
+  (tab, question) = open_drill(novice)
+  other = open_tab("/")
+  trace_water(tab, question)
+  tab.click("Let it rain")
+  other.click("Pick the stream instead")
+  other.click("Alder Brook")
+  expect tab.has_text(css(".score"), "of 2 right")
+  expect tab.texts(css(".task h2")) == ["That's where the water runs"]
+  tab.click("Next map")
+  expect tab.has_text(css(".map-bar"), "Map 3 ·")
+}
+
 test "a tab that slept through another's answer doesn't count the same map again" {
   set_time_limit(2m)
   (tab, question) = open_drill(novice)

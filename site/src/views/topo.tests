@@ -1,5 +1,5 @@
 import test_tabs { css }
-import ../helpers { novice, open_drill, parse_points }
+import ../helpers { drawn, novice, open_drill, parse_points }
 
 with test_tabs
 
@@ -17,7 +17,9 @@ test "the contours, numbers and names on the page are those of the ground that's
   expect 0.0 < first_level + 10.0 * F64(count) - ground.highest() <= 10.0
   for i in 0..count {
     outline = tab.attribute(css(".contour:nth-of-type({i + 1})"), "d") else panic("it's a path")
-    for point in parse_points(outline.replace("M", " ").replace("Z", " ")) {
+    points = parse_points(outline.replace("M", " ").replace("Z", " "))
+    expect points.size == question.land.contours[i].rings.sum(ring => ring.size)
+    for point in points {
       if ground.depth_inside(point) == 0.0 { continue }
       expect ground.height_at(point).is_near(first_level + 10.0 * F64(i), 0.1)
     }
@@ -35,6 +37,16 @@ test "the contours, numbers and names on the page are those of the ground that's
   for course in question.land.courses {
     place = place_in(tab.attribute(css(".name", showing: course.stream.title), "transform"))
     expect question.land.stream_at(place) == course.stream
+  }
+}
+
+test "each stream is drawn along the whole of its course" {
+  set_time_limit(2m)
+  (tab, question) = open_drill(novice)
+  for i, course in question.land.courses {
+    line = drawn(tab, ".topo .stream:nth-of-type({2 * i + 2})")  // Each follows its banks.
+    expect line.size == course.path.size
+    for at, point in line { expect point.distance(course.path[at]) < 0.1 }
   }
 }
 
