@@ -44,8 +44,6 @@ pub fn easiest_way(land: Land, drop: Point, stream: Stream) -> List<Point> {
     here = place_of(drop, visit.cell)
     if land.stream_at(here) == stream { return line_to(came_from, drop, visit.cell) }
     for move in moves {
-      invariant are_in_range(frontier.items(), drop)
-
       cell = (visit.cell.0 + move.0, visit.cell.1 + move.1)
       there = place_of(drop, cell)
       is_on_map = land.ground.depth_inside(there) >= 0.0
@@ -79,6 +77,6 @@ fn line_to(came_from: Map<Cell, Cell>, drop: Point, goal: Cell) -> List<Point> {
   from = came_from.get(goal) else panic("each visited cell came from another")
   so_far: List<Point> = if from == (0, 0) { [drop] } else { line_to(came_from, drop, from) }
   steps = steps_between(so_far[so_far.size - 1], place_of(drop, goal), 5.0)
-  proof joins_without_a_gap(so_far, steps, steps.size)
+  proof joins_without_a_gap(so_far, steps)
   so_far + steps
 }

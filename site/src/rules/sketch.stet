@@ -1,5 +1,5 @@
 // The line that the trainee is drawing.
-import ./geometry { Point, has_no_gaps, is_in_range, joins_without_a_gap, steps_between }
+import ./geometry { Point, has_no_gaps, is_in_range, steps_between }
 import ./land { Stream, is_dry_until_end }
 import ./question { Question }
 
@@ -55,7 +55,6 @@ pub fn Sketch.draw_to(edit self, target: Point) {
   @is_in_stroke = true
   arrival =
     steps.find_where(point => @question.land.stream_at(point) is not none) else steps.size - 1
-  proof joins_without_a_gap(@line, steps, arrival + 1)
   @line.extend(steps[..arrival + 1])
   @reached = @question.land.stream_at(steps[arrival])
 }

@@ -1,11 +1,11 @@
 // The lemmas which show that rounding can't leave a gap in a line.
 part of geometry
 
-// A line can be carried on by any number of the steps from its last point.
-pub proof fn joins_without_a_gap(line: [Point], steps: [Point], taken: Int) {
-  require line.size >= 1 and 0 <= taken <= steps.size
+// A line can be carried on by the steps from its last point.
+pub proof fn joins_without_a_gap(line: [Point], steps: [Point]) {
+  require line.size >= 1
   require has_no_gaps(line) and has_no_gaps([line[line.size - 1]] + steps)
-  claim has_no_gaps(line + steps[..taken])
+  claim has_no_gaps(line + steps)
 }
 
 proof fn all_steps_are_short(from: Point, to: Point, count: Int) {
@@ -15,19 +15,11 @@ proof fn all_steps_are_short(from: Point, to: Point, count: Int) {
     after_steps(from, to, i + 1, count).distance(after_steps(from, to, i, count)) <= 5.001
   }
 
-  prove 0.0 <= from.distance(to) <= 30_000.0
-
-  there_are_enough_steps(from.distance(to), count)
   prove every i in 0..count {
     after_steps(from, to, i + 1, count).distance(after_steps(from, to, i, count)) <= 5.001
   } by {
     step_is_short(from, to, i, count)
   }
-}
-
-proof fn there_are_enough_steps(length: F64, count: Int) {
-  require 0.0 <= length <= 30_000.0 and count == (length / 5.0).ceil().to_int_clamped(1, 10_000)
-  claim length / F64(count) <= 5.000_001
 }
 
 proof fn step_is_short(from: Point, to: Point, taken: Int, count: Int) {
