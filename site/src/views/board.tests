@@ -1,5 +1,7 @@
 import test_tabs { css }
 import ../helpers { drag_through, drawn, map, novice, open_drill, pen_tip, trace_water }
+import ../rules/progress { Progress }
+import ../rules/runoff { path_from }
 
 with test_tabs
 
@@ -65,4 +67,16 @@ test "on a phone, the close-up shows the drop, and a line that's drawn in it is 
   expect not tab.overflows_horizontally(css("html"))
   tab.click("Next map")
   expect tab.bounding_box(map()).width == frame.width
+}
+
+test "on a large screen, tracing the water from the point of the marker is praised" {
+  set_time_limit(2m)
+  (tab, question) = open_drill(Progress { seed: 56, answered: 2 })
+  tab.resize(2560, 1300)
+  tab.click("Draw the path instead")
+  water = path_from(question.land.ground, question.drop)
+  marker_point = question.drop + Point(0, -20)
+  drag_through(tab, [marker_point] + List.filled_by(water.size / 6 - 1, i => water[i * 6 + 6]))
+  tab.click("Let it rain")
+  expect tab.texts(css(".task h2")) == ["That's where the water runs"]
 }
