@@ -1,4 +1,4 @@
-import test_tabs { css }
+import test_tabs { BrowserTab, css }
 import ../helpers { drag_through, drawn, map, novice, open_drill, pen_tip, trace_water }
 import ../rules/progress { Progress }
 import ../rules/runoff { path_from }
@@ -79,4 +79,28 @@ test "on a large screen, tracing the water from the point of the marker is prais
   drag_through(tab, [marker_point] + List.filled_by(water.size / 6 - 1, i => water[i * 6 + 6]))
   tab.click("Let it rain")
   expect tab.texts(css(".task h2")) == ["That's where the water runs"]
+}
+
+test "a press anywhere on the marker draws nothing, however large the map is shown" {
+  set_time_limit(3m)
+  (tab, _) = open_drill(novice)
+  tab.set_reduced_motion(true)
+  for (width, height) in [(390, 800), (570, 800), (1280, 800), (1920, 1080), (3840, 2160)] {
+    tab.resize(width, height)
+    for zoom in ["Zoom in", "Zoom out"] {
+      tab.click(zoom)
+      for place in rim_of_marker(tab) { drag_through(tab, [place]) }
+      expect tab.is_disabled("Undo")
+    }
+  }
+}
+
+// Places just inside the top, the foot and the sides of the marker, as the browser has drawn it.
+fn rim_of_marker(tab: BrowserTab) -> List<Point> {
+  (sheet, marker) = (tab.bounding_box(map()), tab.bounding_box(css(".drop path")))
+  shares = [Point(0.5, 0.1), Point(0.5, 0.95), Point(0.05, 0.65), Point(0.95, 0.65)]
+  shares.map(share => {
+    on_screen = Point(marker.x + share.x * marker.width, marker.y + share.y * marker.height)
+    (on_screen - Point(sheet.x, sheet.y)) * map_size.x / sheet.width
+  })
 }
