@@ -2,6 +2,7 @@
 import ../drill
 import ../rules/geometry { Point }
 import ../rules/land { Land }
+import ../rules/sketch { Sketch }
 import ../rules/terrain { map_size }
 import ../rules/zoom
 import ./model { Model }
@@ -11,6 +12,9 @@ import ./shading { Shading }
 import ./svg
 import ./topo { Topo }
 
+// The drop's marker grows with the map, so this much of the map counts as the drop at any size.
+const marker_reach = 30.0
+
 // The pointer that holds the pen, and how far the pen's tip is from it.
 data Grip { pointer: Int, offset: Point }
 
@@ -19,9 +23,10 @@ fn place_of(event: PointerEvent) -> Point { Point(event.x, event.y) * meters_per
 
 // A press near the end of the line picks that end up where it is. Otherwise a finger that landed a
 // little uphill of the drop would be blamed for climbing.
-fn grip_for(event: PointerEvent, tip: Point) -> Grip {
-  reach = meters_per_pixel(event) * if event.touch { 24.0 } else { 14.0 }
-  offset = tip - place_of(event)
+fn grip_for(event: PointerEvent, sketch: Sketch) -> Grip {
+  pointer_reach = meters_per_pixel(event) * if event.touch { 24.0 } else { 14.0 }
+  reach = if sketch.is_blank() { max(pointer_reach, marker_reach) } else { pointer_reach }
+  offset = sketch.tip() - place_of(event)
   Grip { pointer: event.id, offset: if offset.length() <= reach { offset } else { Point(0, 0) } }
 }
 
@@ -62,7 +67,7 @@ view FlatMap() {
   fn press(event: PointerEvent) {
     is_second_finger = @grip is some(grip) and grip.pointer != event.id
     if not drill.is_drawing or event.button != 0 or is_second_finger { return }
-    @grip = grip_for(event, drill.sketch.tip())
+    @grip = grip_for(event, drill.sketch)
     drag(event)
   }
 
