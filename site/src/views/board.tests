@@ -104,3 +104,15 @@ fn rim_of_marker(tab: BrowserTab) -> List<Point> {
     (on_screen - Point(sheet.x, sheet.y)) * map_size.x / sheet.width
   })
 }
+
+test "on a phone, a tap on the stream finishes a line that stopped just short of it" {
+  set_time_limit(2m)
+  (tab, question) = open_drill(novice)
+  tab.resize(390, 800)
+  path = question.path
+  drag_through(tab, [question.drop, path[path.size - 14]])
+  stream = path[path.size - 2].toward(path[path.size - 1], 3.0)
+  tab.finger_down(map(), stream.x, stream.y)
+  tab.finger_up()
+  expect tab.is_enabled("Let it rain")
+}
