@@ -1,5 +1,6 @@
 import test_tabs { BrowserTab, css }
 import ../helpers { drag_through, drawn, map, novice, open_drill, pen_tip, trace_water }
+import ../rules/geometry { heading }
 import ../rules/progress { Progress }
 import ../rules/runoff { path_from }
 
@@ -115,4 +116,23 @@ test "on a phone, a tap on the stream finishes a line that stopped just short of
   tab.finger_down(map(), stream.x, stream.y)
   tab.finger_up()
   expect tab.is_enabled("Let it rain")
+}
+
+test "once a line is begun, each press takes it to that place, however near its end that is" {
+  set_time_limit(3m)
+  (width, is_finger) = each((1280, false), (390, true))
+  (tab, question) = open_drill(novice)
+  tab.resize(width, 800)
+  drag_through(tab, [question.drop, question.path[10]])
+  for turn, distance in [12.0, 20.0, 35.0, 60.0, 90.0, 120.0] {
+    place = pen_tip(tab) + heading(2.5 * F64(turn)) * distance
+    if is_finger {
+      tab.finger_down(map(), place.x, place.y)
+      tab.finger_up()
+    } else {
+      drag_through(tab, [place])
+    }
+
+    expect pen_tip(tab).distance(place) < 5.0
+  }
 }
