@@ -15,19 +15,28 @@ import ./topo { Topo }
 // The drop's marker grows with the map, so this much of the map counts as the drop at any size.
 const marker_reach = 30.0
 
-// The pointer that holds the pen, and how far the pen's tip is from it.
-data Grip { pointer: Int, offset: Point }
+// A pointer that's lifted within this many pixels of where it landed has tapped, and not dragged.
+const tap_pixels = 3.0
+
+// The pointer that holds the pen, how far the pen's tip is from it, and where a tap takes the line.
+data Grip { pointer: Int, offset: Point = Point(0, 0), tap_target: Point? = none }
 
 fn meters_per_pixel(event: PointerEvent) -> F64 { map_size.x / event.width }
 fn place_of(event: PointerEvent) -> Point { Point(event.x, event.y) * meters_per_pixel(event) }
 
 // A press near the end of the line picks that end up where it is. Otherwise a finger that landed a
-// little uphill of the drop would be blamed for climbing.
+// little uphill of the drop would be blamed for climbing. Once the line is begun, a tap there is
+// its next point.
 fn grip_for(event: PointerEvent, sketch: Sketch) -> Grip {
   pointer_reach = meters_per_pixel(event) * if event.touch { 24.0 } else { 14.0 }
   reach = if sketch.is_blank() { max(pointer_reach, marker_reach) } else { pointer_reach }
   offset = sketch.tip() - place_of(event)
-  Grip { pointer: event.id, offset: if offset.length() <= reach { offset } else { Point(0, 0) } }
+  if offset.length() > reach { return Grip { pointer: event.id } }
+  Grip {
+    pointer: event.id,
+    offset,
+    tap_target: if sketch.is_blank() { none } else { place_of(event) },
+  }
 }
 
 table arrow_step(key: Str) -> Point? {
@@ -77,6 +86,15 @@ view FlatMap() {
     }
   }
 
+  fn lift(event: PointerEvent) {
+    if @grip is some(grip) and grip.pointer == event.id and grip.tap_target is some(target) {
+      is_tap = place_of(event).distance(target) <= tap_pixels * meters_per_pixel(event)
+      if is_tap { drill.draw_to(target) }
+    }
+
+    release(event)
+  }
+
   fn release(event: PointerEvent) {
     if @grip?.pointer != event.id { return }
     @grip = none
@@ -102,7 +120,7 @@ view FlatMap() {
       class.drawing={drill.is_drawing}
       on.pointerdown={press(event)}
       on.pointermove={drag(event)}
-      on.pointerup={release(event)}
+      on.pointerup={lift(event)}
       on.pointercancel={release(event)}
       on.keydown={if drill.is_drawing { nudge(event) }}
     >

@@ -136,3 +136,15 @@ test "once a line is begun, each press takes it to that place, however near its 
     expect pen_tip(tab).distance(place) < 5.0
   }
 }
+
+test "a drag from beside the end of a line picks it up, and an interrupted tap draws nothing" {
+  set_time_limit(2m)
+  (tab, question) = open_drill(novice)
+  drag_through(tab, [question.drop, question.drop + Point(60, 0)])
+  end = pen_tip(tab)
+  tab.finger_down(map(), end.x, end.y + 30.0)
+  tab.cancel_touch()
+  expect pen_tip(tab) == end
+  drag_through(tab, [end + Point(0, 20), end + Point(70, 20)])
+  expect pen_tip(tab).distance(end + Point(70, 0)) < 3.0
+}
