@@ -76,3 +76,16 @@ test "a misread saddle is dashed along its divide, and the next map promises mor
   dip = question.land.ground.height_at(ends[0].toward(ends[1], 0.5))
   expect ends.all(end => question.land.ground.height_at(end) > dip)
 }
+
+test "the dashed saddle is the one that her line makes for, though another is nearer" {
+  set_time_limit(2m)
+  owed = Skill { trouble: 2 }
+  progress = Progress { seed: 188, hill: owed, valley: owed, ridge: owed, saddle: owed }
+  (tab, question) = open_drill(progress)
+  ahead = Point(760, 580)
+  drag_through(tab, [question.drop, ahead, question.land.courses[0].path[5]])
+  tab.click("Let it rain")
+  expect tab.texts(css(".task h2")) == ["Your line takes a saddle the wrong way"]
+  ends = drawn(tab, "#map .saddle")
+  expect ends[0].toward(ends[1], 0.5).distance(ahead) < 0.1
+}
