@@ -2,6 +2,7 @@
 import ./faults { Fault, fault_at_tip, is_good_at, parting }
 import ./geometry { Point, is_in_range, traveled_to }
 import ./ground { Ground }
+import ./landforms { Saddle }
 import ./question { Question, stray_limit }
 import ./runoff { descends }
 
@@ -90,4 +91,10 @@ pub fn wrong_stretch(question: Question, line: [Point], turn: WrongTurn) -> List
   heights = so_far.map(point => question.land.ground.height_at(point))
   lowest = List.filled_by(heights.size, i => i).min_by(i => heights[i]) else turn.at
   so_far[min(lowest, parting(question, so_far))..]
+}
+
+// The saddle that the wrong turn is blamed on, if it's blamed on one.
+pub fn misread_saddle(question: Question, line: [Point], turn: WrongTurn) -> Saddle? {
+  if turn.fault != :crosses_saddle { return none }
+  question.land.saddles.min_by(saddle => saddle.place.distance(line[turn.at]))
 }

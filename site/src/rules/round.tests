@@ -1,7 +1,7 @@
 import math { tau }
 import ./chance { between }
 import ./geometry { distances_along, heading, steps_between }
-import ./judge { first_wrong_turn }
+import ./judge { first_wrong_turn, misread_saddle }
 import ./land { Stream }
 import ./progress { Skill }
 import ./runoff { path_from }
@@ -188,4 +188,26 @@ test "a misread landform is where the next drop falls, and the next map has more
     > valleys.sum(asked => asked.land.summits.size) + 12
   expect saddles.sum(asked => asked.land.saddles.size)
     > valleys.sum(asked => asked.land.saddles.size) + 12
+}
+
+test "a line that's blamed on a saddle is shown one that it leaves on the other side from the water" {
+  set_time_limit(3m)
+  var shown = 0
+  for seed in 0..24 {
+    question = sample_round(seed).question
+    for bearing in 0..72 {
+      direction = heading(tau * F64(bearing) / 72.0)
+      line = [question.drop] + steps_between(question.drop, question.drop + direction * 300.0, 5.0)
+      turn = first_wrong_turn(question, line) else continue
+      found = misread_saddle(question, line, turn)
+      expect (found is not none) == (turn.fault == :crosses_saddle)
+      saddle = found else continue
+      water = question.path.last_where(point => point.distance(saddle.place) <= 130.0)
+        else panic("the water passes the saddle")
+      expect saddle.side_of(water) * saddle.side_of(question.drop + direction * 1000.0) < 0.0
+      shown += 1
+    }
+  }
+
+  expect shown > 100
 }

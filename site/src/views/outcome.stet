@@ -2,7 +2,7 @@
 import icons { Icon }
 import ../drill
 import ../rules/geometry { Point }
-import ../rules/judge { WrongTurn, wrong_stretch }
+import ../rules/judge { WrongTurn, misread_saddle, wrong_stretch }
 import ../rules/landforms { Saddle }
 import ../rules/question { Question }
 import ../rules/verdict { Verdict }
@@ -46,11 +46,7 @@ view WrongLine(question: Question, line: [Point], turn: WrongTurn) {
   place = line[turn.at]
   downhill = question.land.ground.fall_at(place).angle().to_degrees()
 
-  nearest_saddle = question.land.saddles.min_by(saddle => saddle.place.distance(place))
-
-  if turn.fault == :crosses_saddle and nearest_saddle is some(saddle) {
-    <SaddleMark saddle={saddle}/>
-  }
+  if misread_saddle(question, line, turn) is some(saddle) { <SaddleMark saddle={saddle}/> }
   <polyline class="unjudged" points={svg.points(line[turn.at..])}/>
   <polyline class="judged" points={svg.points(line[..turn.at + 1])}/>
   <polyline class="wrong" points={svg.points(wrong_stretch(question, line, turn))}/>
