@@ -76,24 +76,25 @@ pub fn climb_at_tip(ground: Ground, line: [Point]) -> F64 {
 fn diagnose(question: Question, line: [Point]) -> Fault {
   require line.size >= 1
 
+  if saddle_taken(question, line) is not none { return :crosses_saddle }
   ground = question.land.ground
   tip = line[line.size - 1]
-  behind = line.last_where(point => point.distance(tip) >= stride) else line[0]
-  direction = (tip - behind).unit()
   has_climbed = climb_at_tip(ground, line) > telling_climb
-  for saddle in question.land.saddles {
-    // A line that has climbed above a saddle is going up the hill beside it.
-    is_above = ground.height_at(tip) > ground.height_at(saddle.place) + telling_climb
-    if has_climbed and is_above { continue }
-    if heads_over(saddle, question.path, tip, direction) { return :crosses_saddle }
-  }
 
   // Near a summit the ground falls away on both sides of any line, but that isn't a ridge.
   from_summit = tip.distance_to_any(question.land.summits)
   if has_climbed and from_summit < summit_reach { return :climbs_hill }
   if from_summit < summit_reach / 2.0 { return :cuts_across }
 
-  name_fault(has_climbed, followed(ground, tip, direction), left_behind(question, line))
+  name_fault(has_climbed, followed(ground, tip, direction_at_tip(line)), left_behind(question, line))
+}
+
+fn direction_at_tip(line: [Point]) -> Point {
+  require line.size >= 1
+
+  tip = line[line.size - 1]
+  behind = line.last_where(point => point.distance(tip) >= stride) else line[0]
+  (tip - behind).unit()
 }
 
 table name_fault(has_climbed: Bool, following: Landform, left: Landform) -> Fault {
@@ -103,6 +104,20 @@ table name_fault(has_climbed: Bool, following: Landform, left: Landform) -> Faul
   _     | _       | :valley => :leaves_valley
   true  | _       | _       => :climbs_hill
   false | _       | _       => :cuts_across
+}
+
+// The saddle that the line's tip is taking the wrong way, if there is one.
+pub fn saddle_taken(question: Question, line: [Point]) -> Saddle? {
+  require line.size >= 1
+
+  ground = question.land.ground
+  (tip, direction) = (line[line.size - 1], direction_at_tip(line))
+  has_climbed = climb_at_tip(ground, line) > telling_climb
+  question.land.saddles.first_where(saddle => {
+    // A line that has climbed above a saddle is going up the hill beside it.
+    is_above = ground.height_at(tip) > ground.height_at(saddle.place) + telling_climb
+    not (has_climbed and is_above) and heads_over(saddle, question.path, tip, direction)
+  })
 }
 
 // Whether the line is making for the side of the saddle that the water doesn't take.

@@ -1,5 +1,5 @@
 // Blames an attempt on its first wrong turn, and on nothing else.
-import ./faults { Fault, fault_at_tip, is_good_at, parting }
+import ./faults { Fault, fault_at_tip, is_good_at, parting, saddle_taken }
 import ./geometry { Point, is_in_range, traveled_to }
 import ./ground { Ground }
 import ./landforms { Saddle }
@@ -95,6 +95,5 @@ pub fn wrong_stretch(question: Question, line: [Point], turn: WrongTurn) -> List
 
 // The saddle that the wrong turn is blamed on, if it's blamed on one.
 pub fn misread_saddle(question: Question, line: [Point], turn: WrongTurn) -> Saddle? {
-  if turn.fault != :crosses_saddle { return none }
-  question.land.saddles.min_by(saddle => saddle.place.distance(line[turn.at]))
+  saddle_taken(question, line[..turn.at + 1])
 }
