@@ -89,3 +89,22 @@ test "the dashed saddle is the one that her line makes for, though another is ne
   ends = drawn(tab, "#map .saddle")
   expect ends[0].toward(ends[1], 0.5).distance(ahead) < 0.1
 }
+
+test "the red ring is in view after a long line that was drawn in the close-up" {
+  set_time_limit(2m)
+  (tab, question) = open_drill(Progress { seed: 4 })
+  tab.resize(390, 800)
+  tab.set_reduced_motion(true)
+  tab.click("Zoom in")
+
+  // She sets off uphill, and the close-up follows her later strokes east to the stream.
+  uphill = question.drop - question.land.ground.fall_at(question.drop).unit() * 60.0
+  drag_through(tab, [question.drop, uphill])
+  for corner in [Point(1000, 900), Point(1330, 950), Point(1330, 780)] {
+    drag_through(tab, [corner])
+  }
+
+  tab.click("Let it rain")
+  expect tab.has_text(css(".finding"), "at the red ring")
+  expect tab.bounding_box(css(".wrong-turn circle")).overlaps(tab.bounding_box(css(".board")))
+}
