@@ -39,6 +39,16 @@ pub table Lens | label: Str {
 pub var lens = Lens.map
 pub var close_up: Point? = none
 
+// The place that the page is talking about: the end of her line, her wrong turn, or else the drop.
+fn subject() -> Point {
+  if @is_drawing { return @sketch.tip() }
+  if @verdict is some(verdict) and verdict.wrong_turn is some(turn) { return verdict.line[turn.at] }
+  @round.question.drop
+}
+
+// Only the pen may leave a close-up, which can't move during a stroke.
+tested claim if @close_up is some(middle) and not @is_drawing { zoom.shows(middle, subject()) }
+
 // Views use this as a key, to start afresh with each map.
 pub var rounds_started = 0
 

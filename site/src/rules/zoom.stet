@@ -12,6 +12,10 @@ pub fn centered_on(point: Point) -> Point {
   Point(point.x.clamp(half_window.x, far.x), point.y.clamp(half_window.y, far.y))
 }
 
+pub fn shows(middle: Point, point: Point) -> Bool {
+  (point.x - middle.x).abs() <= half_window.x and (point.y - middle.y).abs() <= half_window.y
+}
+
 // The close-up stays still until the pen nears its edge.
 pub fn following(middle: Point, pen: Point) -> Point {
   offset = pen - middle
@@ -27,4 +31,5 @@ pub fn slide_percent(middle: Point) -> Point {
 expect centered_on(Point(100, 700)) == Point(400, 700)
 expect following(Point(800, 600), Point(1000, 700)) == Point(800, 600)
 expect following(Point(800, 600), Point(1000, 850)) == Point(1000, 850)
+expect shows(Point(800, 600), Point(1200, 300)) and not shows(Point(800, 600), Point(800, 901))
 expect slide_percent(Point(400, 900)) == Point(50, -50)

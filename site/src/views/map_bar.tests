@@ -1,5 +1,6 @@
 import test_tabs { css, wait }
-import ../helpers { drawn, novice, open_drill, parse_points, trace_water }
+import ../helpers { drag_through, drawn, novice, open_drill, parse_points, trace_water }
+import ../rules/geometry { Point }
 
 with test_tabs
 
@@ -40,4 +41,18 @@ test "the model has a layer for each contour, and half a turn shows it from the 
   tab.point_at(css(".model"), 1400, 600)
   tab.pointer_up()
   expect drawn(tab, ".model .runoff")[0].x.is_near(800.0 - east_of_middle, 2.0)
+}
+
+test "the close-up goes to the drop for picking, and back to the end of her line for drawing" {
+  set_time_limit(2m)
+  (tab, _) = open_drill(novice)
+  tab.set_reduced_motion(true)
+  drag_through(tab, [Point(500, 750)])
+  tab.click("Zoom in")
+  frame = tab.bounding_box(css(".board"))
+  expect not tab.bounding_box(css(".drop path")).overlaps(frame)
+  tab.click("Pick the stream instead")
+  expect tab.bounding_box(css(".drop path")).overlaps(frame)
+  tab.click("Draw the path instead")
+  expect tab.bounding_box(css(".pen-tip")).overlaps(frame)
 }
