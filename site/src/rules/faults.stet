@@ -86,7 +86,8 @@ fn diagnose(question: Question, line: [Point]) -> Fault {
   if has_climbed and from_summit < summit_reach { return :climbs_hill }
   if from_summit < summit_reach / 2.0 { return :cuts_across }
 
-  name_fault(has_climbed, followed(ground, tip, direction_at_tip(line)), left_behind(question, line))
+  following = followed(ground, tip, direction_at_tip(line))
+  name_fault(has_climbed, following, left_behind(question, line))
 }
 
 fn direction_at_tip(line: [Point]) -> Point {
