@@ -78,18 +78,24 @@ pub fn look_through(choice: Lens) {
 }
 
 pub fn toggle_zoom() {
-  subject = if @is_drawing { @sketch.tip() } else { @round.question.drop }
-  @close_up = if @close_up is none { zoom.centered_on(subject) } else { none }
+  @close_up = if @close_up is none { zoom.centered_on(subject()) } else { none }
 }
 
-pub fn answer_by(way: Task) { @answering_by = way }
+fn follow_subject() {
+  if @close_up is some(middle) { @close_up = zoom.following(middle, subject()) }
+}
+
+pub fn answer_by(way: Task) {
+  @answering_by = way
+  follow_subject()
+}
 
 pub fn draw_to(target: Point) { @sketch.draw_to(target) }
 
 // A close-up moves only between strokes, so that the map never slides under the pen.
 pub fn lift_pen() {
   @sketch.lift()
-  if @close_up is some(middle) { @close_up = zoom.following(middle, @sketch.tip()) }
+  follow_subject()
 }
 
 pub fn undo() {
@@ -110,5 +116,6 @@ fn settle(take outcome: Verdict) {
   if @verdict is not none { return }
   (dealt_for, misread) = (@round.dealt_for, outcome.misread())
   @verdict = outcome
+  follow_subject()
   @saved.change(it => it.record(dealt_for, misread))
 }

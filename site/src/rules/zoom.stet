@@ -16,11 +16,11 @@ pub fn shows(middle: Point, point: Point) -> Bool {
   (point.x - middle.x).abs() <= half_window.x and (point.y - middle.y).abs() <= half_window.y
 }
 
-// The close-up stays still until the pen nears its edge.
-pub fn following(middle: Point, pen: Point) -> Point {
-  offset = pen - middle
+// The close-up stays still until its subject nears its edge.
+pub fn following(middle: Point, subject: Point) -> Point {
+  offset = subject - middle
   has_room = offset.x.abs() < 0.7 * half_window.x and offset.y.abs() < 0.7 * half_window.y
-  if has_room { middle } else { centered_on(pen) }
+  if has_room { middle } else { centered_on(subject) }
 }
 
 // How far to slide the magnified map, as percentages of its usual size.
