@@ -1,3 +1,5 @@
+import ./progress { Progress }
+import ./round { deal }
 import ./samples { roof }
 
 test "each side of a divide is one stream's catchment, and no drop is lost" {
@@ -13,4 +15,15 @@ test "each side of a divide is one stream's catchment, and no drop is lost" {
       }
     }
   }
+}
+
+// Where the gray trickles end without having left the map.
+fn stalls_on(land: Land) -> List<Point> {
+  lost = catchments_of(land).filter(catchment => catchment.stream is none)
+  ends = lost.flat_map(catchment => catchment.trickles.map(trickle => trickle[trickle.size - 1]))
+  ends.filter(end => land.ground.depth_inside(end) > 0.0)
+}
+
+test "rain that meets a dimple in a valley's floor isn't shown as running off the map" {
+  expect stalls_on(deal(Progress { seed: 49, answered: 2, focus: :valley }).question.land) == []
 }
