@@ -1,4 +1,5 @@
-import ./progress { Progress }
+import ./landforms { Landform }
+import ./progress { Progress, Skill }
 import ./round { deal }
 import ./samples { roof }
 
@@ -26,4 +27,27 @@ fn stalls_on(land: Land) -> List<Point> {
 
 test "rain that meets a dimple in a valley's floor isn't shown as running off the map" {
   expect stalls_on(deal(Progress { seed: 49, answered: 2, focus: :valley }).question.land) == []
+}
+
+test "on any map, gray rain leaves the map, and other rain ends in its own stream" {
+  set_time_limit(3m)
+  seed = each(0..96)
+  skill = Skill { trouble: seed % 3 }
+  focus = Landform.all[seed % 4]
+  progress = Progress {
+    seed: u32(seed),
+    focus,
+    hill: skill,
+    valley: skill,
+    ridge: skill,
+    saddle: skill,
+  }
+
+  land = deal(progress).question.land
+  expect stalls_on(land) == []
+  for catchment in catchments_of(land) {
+    expect catchment.trickles.all(
+      trickle => land.stream_at(trickle[trickle.size - 1]) == catchment.stream
+    )
+  }
 }
