@@ -8,6 +8,9 @@ pub const step_length = 5.0
 // This is several times the width of a map, so only a hollow or an edge ends a real path.
 const most_steps = 1200
 
+// Water looks this many steps away for a way out of a dimple.
+const widest_dimple = 12
+
 const compass: List<Point> = List.filled_by(32, i => heading(tau * F64(i) / 32.0))
 
 // Each point of the line is lower than the one before it.
@@ -41,11 +44,24 @@ fn step_down(ground: Ground, here: Point) -> Point? {
   if ground.height_at(ahead) < height { return ahead }
 
   // In a narrow valley, that step can still overshoot onto the far bank.
-  lowest = lowest_around(ground, here)
+  lowest = lowest_around(ground, here, step_length)
   if ground.height_at(lowest) < height { lowest } else { none }
 }
 
-fn lowest_around(ground: Ground, here: Point) -> Point {
-  ring = compass.map(direction => here + direction * step_length)
+// Between the posts there are dimples, too shallow for any contour to show, in which a path stops.
+// This is the nearest lower ground, where the water would spill out. A real hollow has none.
+pub fn outlet_of(ground: Ground, dimple: Point) -> Point? {
+  claim if result is some(outlet) { ground.height_at(outlet) < ground.height_at(dimple) }
+
+  for steps in 1..=widest_dimple {
+    lowest = lowest_around(ground, dimple, F64(steps) * step_length)
+    if ground.height_at(lowest) < ground.height_at(dimple) { return lowest }
+  }
+
+  none
+}
+
+fn lowest_around(ground: Ground, here: Point, radius: F64) -> Point {
+  ring = compass.map(direction => here + direction * radius)
   ring.min_by(point => ground.height_at(point)) else here
 }

@@ -18,4 +18,11 @@ test "water stops at the bottom of a hollow" {
   expect path[path.size - 1].distance(Point(100, 100)) < step_length
 }
 
+test "a dimple has an outlet just downhill of it, and a hollow has none" {
+  dimple = Point(100, 100)
+  slope = Ground(21, 21, point => -0.01 * point.x - if point == dimple { 0.17 } else { 0.0 })
+  expect path_from(slope, dimple) == [dimple] and outlet_of(slope, dimple) == Point(120, 100)
+  expect outlet_of(Ground(21, 21, point => point.distance(dimple)), dimple) is none
+}
+
 expect path_from(Ground(5, 5, _ => 7.0), Point(20, 20)) == [Point(20, 20)]

@@ -1,7 +1,7 @@
 // Rain on the whole map. The divides show as the gaps that the trickles run away from.
 import ./geometry { Point }
 import ./land { Land, Stream }
-import ./runoff { path_from }
+import ./runoff { outlet_of, path_from }
 
 const drop_spacing = 46.0
 
@@ -11,12 +11,23 @@ pub data Catchment { stream: Stream?, trickles: List<List<Point>> }
 pub fn catchments_of(land: Land) -> List<Catchment> {
   var by_stream = Map<Stream?, List<List<Point>>>()
   for drop in drops_over(land.ground.corner()) {
-    run = land.run_from(drop)
-    path = run?.path else path_from(land.ground, drop)
-    by_stream.get_or_insert(run?.stream, []).push(thinned(path))
+    (stream, path) = trickle_from(land, drop)
+    by_stream.get_or_insert(stream, []).push(thinned(path))
   }
 
   by_stream.map((stream, trickles) => Catchment { stream, trickles })
+}
+
+// A downpour fills any dimple that it meets, and runs on.
+fn trickle_from(land: Land, drop: Point) -> (Stream?, List<Point>) {
+  var path = List<Point>(), start = drop
+  loop {
+    if land.run_from(start) is some(run) { return (run.stream, path + run.path) }
+    path.append(path_from(land.ground, start))
+    end = path[path.size - 1]
+    if land.ground.depth_inside(end) <= 0.0 { return (none, path) }
+    start = outlet_of(land.ground, end) else return (none, path)
+  }
 }
 
 // Every other row is shifted, so that the trickles don't line up.
