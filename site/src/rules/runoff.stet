@@ -49,7 +49,7 @@ fn step_down(ground: Ground, here: Point) -> Point? {
 }
 
 // Between the posts there are dimples, too shallow for any contour to show, in which a path stops.
-// This is the nearest lower ground, where the water would spill out. A real hollow has none.
+// This is the nearest lower ground, where the water would spill out. A wide hollow has none.
 pub fn outlet_of(ground: Ground, dimple: Point) -> Point? {
   claim if result is some(outlet) { ground.height_at(outlet) < ground.height_at(dimple) }
 
