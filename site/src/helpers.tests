@@ -24,12 +24,20 @@ pub fn drag_through(tab: BrowserTab, points: [Point]) {
   tab.pointer_up()
 }
 
-// Drags along the water's own path, and a little way into the stream.
-pub fn trace_water(tab: BrowserTab, question: Question) {
+pub fn slide_finger_through(tab: BrowserTab, points: [Point]) {
+  tab.finger_down(map(), points[0].x, points[0].y)
+  for point in points[1..] { tab.finger_move(map(), point.x, point.y) }
+  tab.finger_up()
+}
+
+// A point every 30 m along the water's own path, and one a little way into the stream.
+pub fn along_water(question: Question) -> List<Point> {
   path = question.path
   beyond = path[path.size - 2].toward(path[path.size - 1], 3.0)
-  drag_through(tab, List.filled_by(path.size.ceil_div(6), i => path[i * 6]) + [beyond])
+  List.filled_by(path.size.ceil_div(6), i => path[i * 6]) + [beyond]
 }
+
+pub fn trace_water(tab: BrowserTab, question: Question) { drag_through(tab, along_water(question)) }
 
 // Drags 60 m straight uphill, and from there to the water's stream.
 pub fn trace_uphill(tab: BrowserTab, question: Question) {

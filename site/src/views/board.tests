@@ -1,5 +1,8 @@
 import test_tabs { BrowserTab, css }
-import ../helpers { drag_through, drawn, map, novice, open_drill, pen_tip, trace_water }
+import ../helpers {
+  along_water, drag_through, drawn, map, novice, open_drill, pen_tip, slide_finger_through,
+  trace_water,
+}
 import ../rules/geometry { heading }
 import ../rules/progress { Progress }
 import ../rules/runoff { path_from }
@@ -147,4 +150,47 @@ test "a drag from beside the end of a line picks it up, and an interrupted tap d
   expect pen_tip(tab) == end
   drag_through(tab, [end + Point(0, 20), end + Point(70, 20)])
   expect pen_tip(tab).distance(end + Point(70, 0)) < 3.0
+}
+
+test "on a phone, a finger that lands beside the drop and then traces the water is praised" {
+  set_time_limit(2m)
+  east = each(-43.0, 43.0)  // That's 10 pixels.
+  (tab, question) = open_drill(Progress { seed: 2 })
+  tab.resize(390, 800)
+  expect question.drop.distance(Point(1261, 468)) < 1.0
+  slide_finger_through(tab, [question.drop + Point(east, 0)] + along_water(question)[2..])
+  expect tab.has_text(css(".task"), "Your line reaches Alder Brook")
+  tab.click("Let it rain")
+  expect tab.texts(css(".task h2")) == ["That's where the water runs"]
+}
+
+test "the line waits at the drop until the mouse leaves it, and then it's under the mouse" {
+  set_time_limit(2m)
+  (tab, question) = open_drill(novice)
+  tab.resize(1280, 800)
+  expect question.drop.distance(Point(516, 396)) < 1.0
+  tab.point_at(map(), 516, 416)
+  tab.pointer_down()
+  tab.point_at(map(), 526, 416)
+  expect drawn(tab, ".pen-line").size == 1
+  tab.point_at(map(), 586, 416)
+  tab.pointer_up()
+  expect pen_tip(tab).distance(Point(586, 416)) < 3.0
+  tab.click("Undo")
+  expect drawn(tab, ".pen-line").size == 1
+}
+
+test "a finger that slides near the end of a line taps where it lifts, unless it's interrupted" {
+  set_time_limit(2m)
+  (tab, question) = open_drill(novice)
+  tab.resize(390, 800)
+  drag_through(tab, [question.drop, question.path[20]])
+  (begun, end) = (drawn(tab, ".pen-line"), pen_tip(tab))
+  expect begun.size > 1
+  tab.finger_down(map(), end.x, end.y + 30.0)
+  tab.finger_move(map(), end.x + 40.0, end.y + 30.0)
+  tab.cancel_touch()
+  expect drawn(tab, ".pen-line") == begun
+  slide_finger_through(tab, [end + Point(0, 30), end + Point(40, 30)])
+  expect pen_tip(tab).distance(end + Point(40, 30)) < 3.0
 }
