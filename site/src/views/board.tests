@@ -1,9 +1,12 @@
+import math { tau }
+import random
 import test_tabs { BrowserTab, css }
 import ../helpers {
   along_water, drag_through, drawn, map, novice, open_drill, pen_tip, slide_finger_through,
   trace_water,
 }
-import ../rules/geometry { heading }
+import ../rules/chance { between }
+import ../rules/geometry { heading, length_of }
 import ../rules/progress { Progress }
 import ../rules/runoff { path_from }
 
@@ -193,4 +196,75 @@ test "a finger that slides near the end of a line taps where it lifts, unless it
   expect drawn(tab, ".pen-line") == begun
   slide_finger_through(tab, [end + Point(0, 30), end + Point(40, 30)])
   expect pen_tip(tab).distance(end + Point(40, 30)) < 3.0
+}
+
+table Pointer | reach_pixels: F64 {
+  mouse       | 14.0
+  finger      | 24.0
+}
+
+fn Pointer.land(self, tab: BrowserTab, place: Point) {
+  if self == :finger { return tab.finger_down(map(), place.x, place.y) }
+  tab.point_at(map(), place.x, place.y)
+  tab.pointer_down()
+}
+
+fn Pointer.move(self, tab: BrowserTab, place: Point) {
+  match self {
+    :mouse => tab.point_at(map(), place.x, place.y)
+    :finger => tab.finger_move(map(), place.x, place.y)
+  }
+}
+
+fn Pointer.lift(self, tab: BrowserTab) {
+  match self {
+    :mouse => tab.pointer_up()
+    :finger => tab.finger_up()
+  }
+}
+
+test "wherever a line is picked up, it waits within that reach, and then stays under the pointer" {
+  set_time_limit(5m)
+  (pointer, width, is_zoomed) = each(
+    (Pointer.finger, 390, false),
+    (Pointer.finger, 390, true),
+    (Pointer.mouse, 570, false),
+    (Pointer.mouse, 1280, false),
+  )
+
+  (tab, question) = open_drill(novice)
+  tab.resize(width, 800)
+  tab.set_reduced_motion(true)
+  if is_zoomed { tab.click("Zoom in") }
+  pointer_reach = pointer.reach_pixels * map_size.x / tab.bounding_box(map()).width
+  var rng = random.new(width + Int(is_zoomed))
+  for is_begun in [false, true] {
+    if is_begun { drag_through(tab, [question.drop + Point(0, 120)]) }
+    (before, end) = (drawn(tab, ".pen-line"), pen_tip(tab))
+    expect (before.size > 1) == is_begun
+    reach = if is_begun { pointer_reach } else { max(pointer_reach, 30.0) }
+    places = List.filled_by(3, _ => end + heading(between(edit rng, 0, tau)) * 0.9 * reach)
+    (landing, inside, back) = (places[0], places[1], places[2])
+    outside = end + (inside - end).unit() * 1.1 * reach
+
+    // Lifting within the reach is a tap at that place.
+    pointer.land(tab, landing)
+    pointer.move(tab, inside)
+    expect drawn(tab, ".pen-line") == before
+    pointer.lift(tab)
+    expect pen_tip(tab).distance(if is_begun { inside } else { end }) < 1.0
+    if is_begun { tab.click("Undo") }
+
+    // The pen doesn't move for less than 5 m, so it can be that far behind.
+    pointer.land(tab, landing)
+    pointer.move(tab, inside)
+    pointer.move(tab, outside)
+    expect pen_tip(tab).distance(outside) < 5.0
+    expect length_of(drawn(tab, ".pen-line")[before.size - 1..]).is_near(1.1 * reach, 5.0)
+    pointer.move(tab, back)
+    expect pen_tip(tab).distance(back) < 5.0
+    pointer.lift(tab)
+    tab.click("Undo")
+    expect drawn(tab, ".pen-line") == before
+  }
 }
