@@ -15,28 +15,22 @@ import ./topo { Topo }
 // The drop's marker grows with the map, so this much of the map counts as the drop at any size.
 const marker_reach = 30.0
 
-// A pointer that's lifted within this many pixels of where it landed has tapped, and not dragged.
-const tap_pixels = 3.0
+// The ground around the end of the line on which a press picks that end up.
+data Reach { middle: Point, radius: F64 }
 
-// The pointer that holds the pen, how far the pen's tip is from it, and where a tap takes the line.
-data Grip { pointer: Int, offset: Point = Point(0, 0), tap_target: Point? = none }
+fn Reach.covers(self, place: Point) -> Bool { place.distance(@middle) <= @radius }
+
+// The pointer that holds the pen. The line waits until that has left its reach, or else a finger
+// that landed a little uphill of the drop would be blamed for climbing.
+data Grip { pointer: Int, waits_within: Reach? }
 
 fn meters_per_pixel(event: PointerEvent) -> F64 { map_size.x / event.width }
 fn place_of(event: PointerEvent) -> Point { Point(event.x, event.y) * meters_per_pixel(event) }
 
-// A press near the end of the line picks that end up where it is. Otherwise a finger that landed a
-// little uphill of the drop would be blamed for climbing. Once the line is begun, a tap there is
-// its next point.
-fn grip_for(event: PointerEvent, sketch: Sketch) -> Grip {
+fn reach_for(event: PointerEvent, sketch: Sketch) -> Reach {
   pointer_reach = meters_per_pixel(event) * if event.touch { 24.0 } else { 14.0 }
-  reach = if sketch.is_blank() { max(pointer_reach, marker_reach) } else { pointer_reach }
-  offset = sketch.tip() - place_of(event)
-  if offset.length() > reach { return Grip { pointer: event.id } }
-  Grip {
-    pointer: event.id,
-    offset,
-    tap_target: if sketch.is_blank() { none } else { place_of(event) },
-  }
+  radius = if sketch.is_blank() { max(pointer_reach, marker_reach) } else { pointer_reach }
+  Reach { middle: sketch.tip(), radius }
 }
 
 table arrow_step(key: Str) -> Point? {
@@ -76,20 +70,24 @@ view FlatMap() {
   fn press(event: PointerEvent) {
     is_second_finger = @grip is some(grip) and grip.pointer != event.id
     if not drill.is_drawing or event.button != 0 or is_second_finger { return }
-    @grip = grip_for(event, drill.sketch)
+    @grip = Grip { pointer: event.id, waits_within: reach_for(event, drill.sketch) }
     drag(event)
   }
 
   fn drag(event: PointerEvent) {
     if @grip is some(grip) and grip.pointer == event.id {
-      drill.draw_to(place_of(event) + grip.offset)
+      if grip.waits_within is some(reach) and reach.covers(place_of(event)) { return }
+      @grip = Grip { pointer: event.id, waits_within: none }
+      drill.draw_to(place_of(event))
     }
   }
 
+  // Lifting while the line waits is a tap, which is its next point unless it only picked up the
+  // drop.
   fn lift(event: PointerEvent) {
-    if @grip is some(grip) and grip.pointer == event.id and grip.tap_target is some(target) {
-      is_tap = place_of(event).distance(target) <= tap_pixels * meters_per_pixel(event)
-      if is_tap { drill.draw_to(target) }
+    if @grip is some(grip) and grip.pointer == event.id and grip.waits_within is some(reach) {
+      is_on_drop = drill.sketch.is_blank() and reach.covers(place_of(event))
+      if not is_on_drop { drill.draw_to(place_of(event)) }
     }
 
     release(event)

@@ -39,7 +39,7 @@ test "a press just beside the drop starts at the drop, and hovering draws nothin
   drag_through(tab, [question.drop + Point(0, 20), question.drop + Point(70, 20)])
   tab.point_at(map(), 100, 100)
   tab.right_click(map())
-  expect pen_tip(tab).distance(question.drop + Point(70, 0)) < 3.0
+  expect pen_tip(tab).distance(question.drop + Point(70, 20)) < 3.0
 }
 
 test "a second finger doesn't draw, and an interrupted stroke can be carried on" {
@@ -129,7 +129,7 @@ test "once a line is begun, each press takes it to that place, however near its 
   (width, is_finger) = each((1280, false), (390, true))
   (tab, question) = open_drill(novice)
   tab.resize(width, 800)
-  drag_through(tab, [question.drop, question.path[10]])
+  drag_through(tab, [question.drop, question.path[14]])
   for turn, distance in [12.0, 20.0, 35.0, 60.0, 90.0, 120.0] {
     place = pen_tip(tab) + heading(2.5 * F64(turn)) * distance
     if is_finger {
@@ -152,7 +152,7 @@ test "a drag from beside the end of a line picks it up, and an interrupted tap d
   tab.cancel_touch()
   expect pen_tip(tab) == end
   drag_through(tab, [end + Point(0, 20), end + Point(70, 20)])
-  expect pen_tip(tab).distance(end + Point(70, 0)) < 3.0
+  expect pen_tip(tab).distance(end + Point(70, 20)) < 3.0
 }
 
 test "on a phone, a finger that lands beside the drop and then traces the water is praised" {
