@@ -33,15 +33,32 @@ test "a line that falls, but not square to the contours, cuts across the slope" 
   expect blame(roof(), [Point(700, 300), Point(700, 600)]) == (Fault.cuts_across, Point(700, 350))
 }
 
-test "a line may stray exactly 70 m once it has come far enough, and no more" {
-  // The water runs due east along y = 300, and these lines drift south of it without climbing.
+// The water runs due east to x = 900, so a line can go north or south without climbing.
+fn ramp() -> Land {
   ground = Ground(101, 61, point => {
     0.2 * (point.x - 900.0).abs() - if point.x >= 900.0 { 0.001 * point.y } else { 0.0 }
   })
 
-  land = Land(ground, [Point(900, 20)])
-  expect blame(land, [Point(100, 300), Point(700, 370)]) is none
-  expect blame(land, [Point(100, 300), Point(700, 370.01)]) == (Fault.cuts_across, Point(700, 370))
+  Land(ground, [Point(900, 20)])
+}
+
+test "a line may stray exactly 70 m once it has come far enough, and no more" {
+  expect blame(ramp(), [Point(100, 300), Point(700, 370)]) is none
+  expect blame(ramp(), [Point(100, 300), Point(700, 370.01)])
+    == (Fault.cuts_across, Point(700, 370))
+}
+
+test "a point may stray 55 m at 120 m from the drop, and 70 m from 210 m on, however it got there" {
+  (from_drop, leeway) = each((120.0, 55.0), (210.0, 70.0), (400.0, 70.0))
+  wiggles = each(0, 24)  // Each adds 20 m to the line.
+  drop = Point(100, 300)
+  scribble = List.filled_by(2 * wiggles + 1, i => drop + Point(0, F64(i % 2) * 10.0))
+
+  // The path's points are 5 m apart, so the nearest can be 6 cm further off than the path itself.
+  for (stray, is_wrong) in [(leeway - 0.1, false), (leeway + 0.01, true)] {
+    end = drop + Point((from_drop * from_drop - stray * stray).sqrt(), stray)
+    expect (blame(ramp(), scribble + [end]) is not none) == is_wrong
+  }
 }
 
 test "a line over a saddle is blamed on the saddle, whether it comes from above or below" {

@@ -1,5 +1,5 @@
 import test_tabs { css }
-import ../helpers { drag_through, drawn, novice, open_drill, trace_uphill, trace_water }
+import ../helpers { drag_through, drawn, map, novice, open_drill, trace_uphill, trace_water }
 import ../rules/geometry { Point }
 import ../rules/progress { Progress, Skill }
 import ../rules/runoff { path_from }
@@ -107,4 +107,21 @@ test "the red ring is in view after a long line that was drawn in the close-up" 
   tab.click("Let it rain")
   expect tab.has_text(css(".finding"), "at the red ring")
   expect tab.bounding_box(css(".wrong-turn circle")).overlaps(tab.bounding_box(css(".board")))
+}
+
+test "a wrong straight line is ringed at the same place, though she first wiggles the pen" {
+  set_time_limit(2m)
+  wiggles = each(0, 12)
+  (tab, question) = open_drill(novice)
+  tab.focus(map())
+  for _ in 0..wiggles {
+    tab.press("right")
+    tab.press("left")
+  }
+
+  drag_through(tab, [question.drop, question.drop.toward(Point(706, 237), 1.1)])
+  expect tab.has_text(css(".task"), "Your line reaches Birch Creek")
+  tab.click("Let it rain")
+  expect tab.texts(css(".task h2")) == ["Your line cuts across the slope"]
+  expect drawn(tab, "#map .wrong").last() == Point(550, 367.3)
 }
