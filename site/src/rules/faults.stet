@@ -35,14 +35,19 @@ pub spec fn is_good_at(question: Question, line: [Point], at: Int) -> Bool {
   require 0 <= at < line.size
 
   (land, point) = (question.land, line[at])
-  has_not_climbed = every earlier in 0..at + 1 {
-    land.ground.height_at(point) - land.ground.height_at(line[earlier]) <= 5.0
-  }
-
   has_not_strayed = any water in question.path { point.distance(water) <= stray_limit(line, at) }
-  has_not_climbed
+  has_not_climbed(question, line, at)
     and has_not_strayed
     and (land.stream_at(point) is none or land.stream_at(point) == question.stream)
+}
+
+pub spec fn has_not_climbed(question: Question, line: [Point], at: Int) -> Bool {
+  require 0 <= at < line.size
+
+  ground = question.land.ground
+  every earlier in 0..at + 1 {
+    ground.height_at(line[at]) - ground.height_at(line[earlier]) <= 5.0
+  }
 }
 
 // What's wrong with the line at its last point, if anything.

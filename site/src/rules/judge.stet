@@ -1,5 +1,5 @@
 // Blames an attempt on its first wrong turn, and on nothing else.
-import ./faults { Fault, fault_at_tip, is_good_at, parting, saddle_taken }
+import ./faults { Fault, fault_at_tip, has_not_climbed, is_good_at, parting, saddle_taken }
 import ./geometry { Point, is_in_range, traveled_to }
 import ./ground { Ground }
 import ./landforms { Saddle }
@@ -82,6 +82,20 @@ pub proof fn later_turns_do_not_count(question: Question, line: [Point], drawn: 
     is_good_at(question, line[..drawn], at) == is_good_at(question, line, at)
   } by {
     goodness_ignores_the_rest(question, line, drawn, at)
+  }
+}
+
+// Whether a point has strayed depends only on where it is. So of two lines that come to one place
+// without climbing, either both are faulted there or neither is.
+pub proof fn the_way_there_earns_nothing(question: Question, line: [Point], other: [Point]) {
+  require line.size >= 1 and other.size >= 1
+  require identical(line[line.size - 1], other[other.size - 1])
+  require has_not_climbed(question, line, line.size - 1)
+  require has_not_climbed(question, other, other.size - 1)
+  claim if fault_at_tip(question, line) returns fault {
+    if fault_at_tip(question, other) returns other_fault {
+      (fault is none) == (other_fault is none)
+    }
   }
 }
 
