@@ -1,9 +1,9 @@
 // What counts as a wrong turn. Each rule here looks at the tip of a line that's been drawn so far,
 // and so can't be swayed by anything that's drawn later.
-import ./geometry { Point, length_of }
+import ./geometry { Point }
 import ./ground { Ground }
 import ./landforms { Landform, Saddle, followed }
-import ./question { Question, leeway_after, stray_limit }
+import ./question { Question, leeway_at, stray_limit }
 
 pub table Fault  | landform: Landform {
   climbs_hill    | :hill
@@ -35,7 +35,10 @@ pub spec fn is_good_at(question: Question, line: [Point], at: Int) -> Bool {
   require 0 <= at < line.size
 
   (land, point) = (question.land, line[at])
-  has_not_strayed = any water in question.path { point.distance(water) <= stray_limit(line, at) }
+  has_not_strayed = any water in question.path {
+    point.distance(water) <= stray_limit(question.drop, point)
+  }
+
   has_not_climbed(question, line, at)
     and has_not_strayed
     and (land.stream_at(point) is none or land.stream_at(point) == question.stream)
@@ -64,7 +67,7 @@ fn is_sound(question: Question, line: [Point]) -> Bool {
 
   tip = line[line.size - 1]
   ground = question.land.ground
-  leeway = leeway_after(length_of(line))
+  leeway = leeway_at(question.drop, tip)
   line.all(earlier => ground.height_at(tip) - ground.height_at(earlier) <= forgiven_climb)
     and question.path.any(water => tip.distance(water) <= leeway)
     and (question.land.stream_at(tip) else question.stream) == question.stream

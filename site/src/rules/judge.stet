@@ -1,6 +1,6 @@
 // Blames an attempt on its first wrong turn, and on nothing else.
 import ./faults { Fault, fault_at_tip, has_not_climbed, is_good_at, parting, saddle_taken }
-import ./geometry { Point, is_in_range, traveled_to }
+import ./geometry { Point, is_in_range }
 import ./ground { Ground }
 import ./landforms { Saddle }
 import ./question { Question, stray_limit }

@@ -1,6 +1,6 @@
 // A raindrop that is fair to ask about. The page can only ask a Question, and this file is the
 // only one that can make one.
-import ./geometry { Point, distances_along, is_in_range, traveled_to }
+import ./geometry { Point, is_in_range }
 import ./land { Land, Stream, is_dry_until_end }
 import ./runoff { descends }
 
@@ -48,21 +48,19 @@ spec fn never_parts(rain: [Point], path: [Point]) -> Bool {
 // Rain from 10 m east, south, west and north never strays by more than 70% of what a line may.
 spec fn has_room_for_a_pen(land: Land, drop: Point, path: [Point]) -> Bool {
   every offset in [Point(10, 0), Point(0, 10), Point(-10, 0), Point(0, -10)] {
-    land.run_from(drop + offset) is some(rain) and keeps_well_inside(rain.path, path)
+    land.run_from(drop + offset) is some(rain) and keeps_well_inside(rain.path, drop, path)
   }
 }
 
-spec fn keeps_well_inside(rain: [Point], path: [Point]) -> Bool {
-  every at, point in rain {
-    any water in path { point.distance(water) <= stray_limit(rain, at) * 0.7 }
+spec fn keeps_well_inside(rain: [Point], drop: Point, path: [Point]) -> Bool {
+  every point in rain {
+    any water in path { point.distance(water) <= stray_limit(drop, point) * 0.7 }
   }
 }
 
-// A line may stray 35 m at its start, and a meter more for every six that it travels, up to 70 m.
-pub spec fn stray_limit(line: [Point], at: Int) -> F64 {
-  require at < line.size
-
-  min(35.0 + traveled_to(line, at) / 6.0, 70.0)
+// A point may stray 35 m plus a sixth of its straight distance from the drop, up to 70 m.
+pub spec fn stray_limit(drop: Point, point: Point) -> F64 {
+  min(35.0 + point.distance(drop) / 6.0, 70.0)
 }
 
 fn beside(drop: Point, east: Int, south: Int) -> Point {
@@ -111,9 +109,9 @@ fn takes_same_way(rain: [Point], path: [Point]) -> Bool {
   rain.all(point => path.any(water => point.distance(water) <= most_parting))
 }
 
-// How far from the model path a line may be, once it has traveled this far. Small errors add up,
-// so there's more room further on.
-pub fn leeway_after(traveled: F64) -> F64 { min(35.0 + traveled / 6.0, 70.0) }
+// How far from the model path this point of a line may be. Small errors add up, so there's more
+// room further from the drop.
+pub fn leeway_at(drop: Point, point: Point) -> F64 { min(35.0 + point.distance(drop) / 6.0, 70.0) }
 
 // The four nearest neighbors have to keep well inside a line's leeway. Otherwise a line that began
 // a pen's width to one side could be read perfectly and still be marked wrong.
@@ -122,19 +120,17 @@ fn neighbors_keep_near(land: Land, drop: Point, path: [Point]) -> Bool {
 
   for (east, south) in [(1, 0), (0, 1), (-1, 0), (0, -1)] {
     other = land.run_from(beside(drop, east, south)) else return false
-    if not keeps_near(other.path, path) { return false }
+    if not keeps_near(other.path, drop, path) { return false }
   }
 
   true
 }
 
-fn keeps_near(rain: [Point], path: [Point]) -> Bool {
-  claim result == keeps_well_inside(rain, path)
+fn keeps_near(rain: [Point], drop: Point, path: [Point]) -> Bool {
+  claim result == keeps_well_inside(rain, drop, path)
 
-  for at, traveled in distances_along(rain) {
-    limit = leeway_after(traveled) * 0.7
-    if not path.any(water => rain[at].distance(water) <= limit) { return false }
-  }
-
-  true
+  rain.all(point => {
+    limit = leeway_at(drop, point) * 0.7
+    path.any(water => point.distance(water) <= limit)
+  })
 }

@@ -6,9 +6,8 @@ proof fn water_is_good_at(question: Question, at: Int) {
   claim is_good_at(question, question.path, at)
 
   (ground, path) = (question.land.ground, question.path)
-  travel_is_never_negative(path, at)
   is_no_distance_from_itself(path[at])
-  prove stray_limit(path, at) >= 34.0
+  prove stray_limit(question.drop, path[at]) >= 34.0
   stays_below_earlier_points(ground, path, at)
   prove every earlier in 0..at + 1 {
     ground.height_at(path[at]) - ground.height_at(path[earlier]) <= 5.0
@@ -30,22 +29,6 @@ proof fn a_fall_is_no_climb(height: F64, earlier: F64) {
 proof fn goodness_ignores_the_rest(question: Question, line: [Point], drawn: Int, at: Int) {
   require 0 <= at < drawn <= line.size
   claim is_good_at(question, line[..drawn], at) == is_good_at(question, line, at)
-
-  travel_ignores_the_rest(line, drawn, at)
-}
-
-proof fn travel_ignores_the_rest(line: [Point], drawn: Int, at: Int) {
-  require 0 <= at < drawn <= line.size
-  claim identical(traveled_to(line[..drawn], at), traveled_to(line, at))
-
-  if at > 0 { travel_ignores_the_rest(line, drawn, at - 1) }
-}
-
-proof fn travel_is_never_negative(line: [Point], at: Int) {
-  require 0 <= at < line.size and every point in line { is_in_range(point) }
-  claim traveled_to(line, at) >= 0.0
-
-  if at > 0 { travel_is_never_negative(line, at - 1) }
 }
 
 proof fn stays_below_earlier_points(ground: Ground, path: [Point], at: Int) {
