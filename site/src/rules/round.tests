@@ -128,6 +128,20 @@ test "a drop between two ways down to one stream gives way to a fair one on the 
   expect is_worth_tracing(question.land.ground, question.path, progress.focus)
 }
 
+test "a drop gives way to a fair one if rain from its marker's rim would be a wrong answer" {
+  (progress, unfair, rim) = each(
+    (Progress { seed: 85, focus: :valley }, Point(453.17, 998.15), Point(0, -14)),
+    (Progress { seed: 135, focus: :ridge }, Point(685.15, 425.11), Point(14, 0)),
+  )
+
+  question = deal(progress).question
+  rain = question.land.run_from(question.drop + rim) else panic("it reaches a stream")
+  expect first_wrong_turn(question, rain.path) is none
+  expect question.drop.distance(unfair) > 1.0 and ask(question.land, unfair) is none
+  expect is_beside(question.land, question.drop, progress.focus)
+  expect is_worth_tracing(question.land.ground, question.path, progress.focus)
+}
+
 test "a drop whose neighbors all take its way down is asked, and tracing the water passes" {
   (seed, drop, stream, parting) =
     each((1000, Point(302, 457), Stream.alder, 75.0), (41, Point(1078, 252), Stream.cedar, 42.0))
