@@ -2,8 +2,9 @@
 import ./faults { Fault, fault_at_tip, has_not_climbed, is_good_at, parting, saddle_taken }
 import ./geometry { Point, is_in_range }
 import ./ground { Ground }
+import ./land { Course }
 import ./landforms { Saddle }
-import ./question { Question, stray_limit }
+import ./question { Question, compass_point, stray_limit }
 import ./runoff { descends }
 
 part proofs/judge
@@ -55,7 +56,7 @@ pub fn first_wrong_turn(question: Question, line: [Point]) -> WrongTurn? {
 
 // The path that's shown as the answer would itself be passed. The ranges rule out an infinity.
 pub proof fn the_water_passes(question: Question) {
-  require has_ordinary_numbers(question)
+  require has_ordinary_numbers(question, question.path)
   claim if first_wrong_turn(question, question.path) returns blame { blame is none }
 
   prove every at in 0..question.path.size { is_good_at(question, question.path, at) } by {
@@ -63,8 +64,20 @@ pub proof fn the_water_passes(question: Question) {
   }
 }
 
-spec fn has_ordinary_numbers(question: Question) -> Bool {
-  every point in question.path {
+// So would the way that rain takes from any of the sixteen compass points on the marker's rim.
+pub proof fn rain_from_the_rim_passes(question: Question, bearing: Int, rain: Course) {
+  require 0 <= bearing < 16
+  require identical(question.land.run_from(compass_point(question.drop, bearing)), some(rain))
+  require has_ordinary_numbers(question, rain.path)
+  claim if first_wrong_turn(question, rain.path) returns blame { blame is none }
+
+  prove every at in 0..rain.path.size { is_good_at(question, rain.path, at) } by {
+    water_never_climbs(question, rain.path, at)
+  }
+}
+
+spec fn has_ordinary_numbers(question: Question, line: [Point]) -> Bool {
+  every point in line {
     is_in_range(point) and question.land.ground.height_at(point).abs() <= 1e6
   }
 }

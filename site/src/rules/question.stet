@@ -1,5 +1,6 @@
 // A raindrop that is fair to ask about. The page can only ask a Question, and this file is the
 // only one that can make one.
+import math { tau }
 import ./geometry { Point, is_in_range }
 import ./land { Land, Stream, is_dry_until_end }
 import ./runoff { descends }
@@ -24,6 +25,7 @@ pub type Question {
   claim @land.run_from(@drop) is some(run) and identical(run.path, @path)
   claim is_clear_of_divides(@land, @drop, @path, @stream)
   claim has_room_for_a_pen(@land, @drop, @path)
+  claim has_a_fair_rim(@land, @drop, @path, @stream)
 
 // On a 10 m grid around the drop, all the rain within 30 m each way reaches the same stream, and is
 // never more than 140 m from the model path on its way there. This lays out its own grid, so
@@ -48,13 +50,31 @@ spec fn never_parts(rain: [Point], path: [Point]) -> Bool {
 // Rain from 10 m east, south, west and north never strays by more than 70% of what a line may.
 spec fn has_room_for_a_pen(land: Land, drop: Point, path: [Point]) -> Bool {
   every offset in [Point(10, 0), Point(0, 10), Point(-10, 0), Point(0, -10)] {
-    land.run_from(drop + offset) is some(rain) and keeps_well_inside(rain.path, drop, path)
+    land.run_from(drop + offset) is some(rain) and keeps_inside(rain.path, drop, path, 0.7)
   }
 }
 
-spec fn keeps_well_inside(rain: [Point], drop: Point, path: [Point]) -> Bool {
+// Rain from each of the sixteen compass points 14 m away reaches the same stream, and never strays
+// by more than a line may.
+spec fn has_a_fair_rim(land: Land, drop: Point, path: [Point], stream: Stream) -> Bool {
+  every bearing in 0..16 {
+    land.run_from(compass_point(drop, bearing)) is some(rain)
+      and rain.stream == stream
+      and keeps_inside(rain.path, drop, path, 1.0)
+  }
+}
+
+// The place 14 m from the drop, so many sixteenths of a turn from east.
+pub spec fn compass_point(drop: Point, bearing: Int) -> Point {
+  require 0 <= bearing < 16
+
+  angle = tau * F64(bearing) / 16.0
+  Point { x: drop.x + angle.cos() * 14.0, y: drop.y + angle.sin() * 14.0 }
+}
+
+spec fn keeps_inside(rain: [Point], drop: Point, path: [Point], share: F64) -> Bool {
   every point in rain {
-    any water in path { point.distance(water) <= stray_limit(drop, point) * 0.7 }
+    any water in path { point.distance(water) <= stray_limit(drop, point) * share }
   }
 }
 
@@ -127,7 +147,7 @@ fn neighbors_keep_near(land: Land, drop: Point, path: [Point]) -> Bool {
 }
 
 fn keeps_near(rain: [Point], drop: Point, path: [Point]) -> Bool {
-  claim result == keeps_well_inside(rain, drop, path)
+  claim result == keeps_inside(rain, drop, path, 0.7)
 
   rain.all(point => {
     limit = leeway_at(drop, point) * 0.7

@@ -1,7 +1,7 @@
 import math { tau }
 import ./chance { between }
 import ./geometry { distances_along, heading, steps_between }
-import ./judge { first_wrong_turn, misread_saddle }
+import ./judge { WrongTurn, first_wrong_turn, misread_saddle }
 import ./land { Stream }
 import ./progress { Skill }
 import ./runoff { path_from }
@@ -69,6 +69,15 @@ fn widest_parting(question: Question) -> F64 {
   widest
 }
 
+// What the judge says against the rain from each of the sixteen compass points 14 m from the drop.
+fn blames_from_rim(question: Question) -> List<WrongTurn> {
+  starts = List.filled_by(16, i => question.drop + heading(tau * F64(i) / 16.0) * 14.0)
+  starts.filter_map(start => {
+    rain = question.land.run_from(start) else panic("it reaches a stream")
+    first_wrong_turn(question, rain.path)
+  })
+}
+
 test "a dealt question is fair" {
   set_time_limit(3m)
   seed = each(0..48)
@@ -107,6 +116,7 @@ test "every landform gets a fair map, to draw or to pick, whatever she has misre
   question = deal(progress).question
   expect widest_parting(question) <= 140.0
   expect first_wrong_turn(question, question.path) is none
+  expect blames_from_rim(question) == []
   expect question.land.ground.fall_at(question.drop).length() >= 0.12
   expect is_beside(question.land, question.drop, focus)
   expect is_worth_tracing(question.land.ground, question.path, focus)

@@ -2,12 +2,20 @@
 part of judge
 
 proof fn water_is_good_at(question: Question, at: Int) {
-  require 0 <= at < question.path.size and has_ordinary_numbers(question)
+  require 0 <= at < question.path.size and has_ordinary_numbers(question, question.path)
   claim is_good_at(question, question.path, at)
 
-  (ground, path) = (question.land.ground, question.path)
-  is_no_distance_from_itself(path[at])
-  prove stray_limit(question.drop, path[at]) >= 34.0
+  is_no_distance_from_itself(question.path[at])
+  prove stray_limit(question.drop, question.path[at]) >= 34.0
+  water_never_climbs(question, question.path, at)
+}
+
+proof fn water_never_climbs(question: Question, path: [Point], at: Int) {
+  require 0 <= at < path.size and has_ordinary_numbers(question, path)
+  require descends(question.land.ground, path)
+  claim has_not_climbed(question, path, at)
+
+  ground = question.land.ground
   stays_below_earlier_points(ground, path, at)
   prove every earlier in 0..at + 1 {
     ground.height_at(path[at]) - ground.height_at(path[earlier]) <= 5.0
