@@ -73,6 +73,7 @@ pub proof fn rain_from_the_rim_passes(question: Question, bearing: Int, rain: Co
 
   prove every at in 0..rain.path.size { is_good_at(question, rain.path, at) } by {
     water_never_climbs(question, rain.path, at)
+    one_share_is_the_whole(stray_limit(question.drop, rain.path[at]))
   }
 }
 

@@ -1,9 +1,12 @@
 // A raindrop that is fair to ask about. The page can only ask a Question, and this file is the
 // only one that can make one.
 import math { tau }
-import ./geometry { Point, is_in_range }
+import ./geometry { Point, heading, is_in_range }
 import ./land { Land, Stream, is_dry_until_end }
 import ./runoff { descends }
+
+// The radius of the drop's marker, in meters.
+const marker_radius = 14.0
 
 // No drop is asked within this many meters of a divide. That's twice the radius of its marker.
 const divide_margin = 30
@@ -100,11 +103,13 @@ pub fn ask(land: Land, drop: Point) -> Question? {
       and land.run_from(drop) is some(water)
       and water.path.size >= 2
       and is_clear_of_divides(land, drop, water.path, water.stream)
-      and has_room_for_a_pen(land, drop, water.path))
+      and has_room_for_a_pen(land, drop, water.path)
+      and has_a_fair_rim(land, drop, water.path, water.stream))
 
   if not (land.ground.depth_inside(drop) > 0.0) { return none }
   run = try land.run_from(drop)
   if run.path.size < 2 or not neighbors_keep_near(land, drop, run.path) { return none }
+  if not rim_agrees(land, drop, run.path, run.stream) { return none }
   if not neighbors_agree(land, drop, run.path, run.stream) { return none }
   Question { land, drop, path: run.path, stream: run.stream }
 }
@@ -140,17 +145,32 @@ fn neighbors_keep_near(land: Land, drop: Point, path: [Point]) -> Bool {
 
   for (east, south) in [(1, 0), (0, 1), (-1, 0), (0, -1)] {
     other = land.run_from(beside(drop, east, south)) else return false
-    if not keeps_near(other.path, drop, path) { return false }
+    if not keeps_near(other.path, drop, path, 0.7) { return false }
   }
 
   true
 }
 
-fn keeps_near(rain: [Point], drop: Point, path: [Point]) -> Bool {
-  claim result == keeps_inside(rain, drop, path, 0.7)
+// She may read the rain from anywhere under the marker, so that from its rim has to be a right
+// answer too.
+fn rim_agrees(land: Land, drop: Point, path: [Point], stream: Stream) -> Bool {
+  claim result == has_a_fair_rim(land, drop, path, stream)
+
+  for bearing in 0..16 {
+    start = drop + heading(tau * F64(bearing) / 16.0) * marker_radius
+    rain = land.run_from(start) else return false
+    if rain.stream != stream or not keeps_near(rain.path, drop, path, 1.0) { return false }
+  }
+
+  true
+}
+
+// Whether the rain keeps within this share of a line's leeway.
+fn keeps_near(rain: [Point], drop: Point, path: [Point], share: F64) -> Bool {
+  claim result == keeps_inside(rain, drop, path, share)
 
   rain.all(point => {
-    limit = leeway_at(drop, point) * 0.7
+    limit = leeway_at(drop, point) * share
     path.any(water => point.distance(water) <= limit)
   })
 }

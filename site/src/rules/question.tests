@@ -42,3 +42,13 @@ test "rain may part from the path by exactly 140 m, but by no more, even if it c
   expect not takes_same_way([Point(30, 0), Point(140.001, 200), Point(0, 400)], path)
   expect not takes_same_way([Point(30, 0), Point(30, 200), Point(0, 540.001)], path)
 }
+
+test "rain may stray by exactly a line's leeway, which is measured from the drop, but by no more" {
+  // These are 120 m, 210 m and 400 m from the drop.
+  (point, leeway) = each((Point(96, 72), 55.0), (Point(168, 126), 70.0), (Point(320, 240), 70.0))
+  (drop, rain) = (Point(0, 0), [Point(14, 0), point])
+  expect keeps_near(rain, drop, [drop, point - Point(0, leeway)], 1.0)
+  expect not keeps_near(rain, drop, [drop, point - Point(0, leeway + 0.001)], 1.0)
+  expect keeps_near(rain, drop, [drop, point - Point(0, 0.7 * leeway - 0.001)], 0.7)
+  expect not keeps_near(rain, drop, [drop, point - Point(0, 0.7 * leeway + 0.001)], 0.7)
+}

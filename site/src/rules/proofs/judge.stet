@@ -29,6 +29,10 @@ proof fn is_no_distance_from_itself(point: Point) {
   claim point.distance(point) <= 0.001
 }
 
+proof fn one_share_is_the_whole(limit: F64) {
+  claim identical(limit * 1.0, limit) or (limit.is_nan() and (limit * 1.0).is_nan())
+}
+
 proof fn a_fall_is_no_climb(height: F64, earlier: F64) {
   require height.abs() <= 1e6 and earlier.abs() <= 1e6 and height <= earlier
   claim height - earlier <= 5.0
