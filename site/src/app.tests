@@ -24,3 +24,11 @@ test "random use never breaks the page" {
   set_time_limit(4m)
   open_tab("/").run_random_steps(60)
 }
+
+test "the field guide lists the keys in a window that's 640 wide" {
+  set_time_limit(2m)
+  (tab, _) = open_drill(novice)
+  tab.resize(640, 800)
+  tab.click("Field guide")
+  expect tab.is_visible("Keyboard")
+}
