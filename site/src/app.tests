@@ -32,3 +32,17 @@ test "the field guide lists the keys in a window that's 640 wide" {
   tab.click("Field guide")
   expect tab.is_visible("Keyboard")
 }
+
+test "the field guide says the same at any width, and shows every key without scrolling sideways" {
+  set_time_limit(2m)
+  (tab, _) = open_drill(novice)
+  tab.click("Field guide")
+  tab.click(css("dialog summary"))
+  in_full = tab.texts(css("dialog"))
+  for width in [2560, 1280, 900, 640, 390, 320] {
+    tab.resize(width, 800)
+    expect tab.texts(css("dialog")) == in_full
+    expect tab.texts(css("dialog kbd kbd")) == ["Backspace", "R"]
+    expect not tab.overflows_horizontally(css("dialog"))
+  }
+}
