@@ -33,7 +33,7 @@ pub view Guide(on.close) {
         "Only your first wrong turn counts, and the next map has more of the landform where you made "
         "it. Each right answer fades the shading for that map's landform."
       </p>
-      <details class="wide-only">
+      <details>
         <summary>"Keyboard"</summary>
         <p>"Tab to the map, and draw with the arrow keys. These keys also work at this step:"</p>
         <shortcuts.Sheet commands={keys.commands}/>
