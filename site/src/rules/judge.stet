@@ -91,12 +91,6 @@ pub proof fn later_turns_do_not_count(question: Question, line: [Point], drawn: 
       so_far is none or in_the_end == so_far
     }
   }
-
-  prove every at in 0..drawn {
-    is_good_at(question, line[..drawn], at) == is_good_at(question, line, at)
-  } by {
-    goodness_ignores_the_rest(question, line, drawn, at)
-  }
 }
 
 // Whether a point has strayed depends only on where it is. So of two lines that come to one place
