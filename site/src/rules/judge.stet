@@ -47,7 +47,6 @@ pub fn first_wrong_turn(question: Question, line: [Point]) -> WrongTurn? {
   for at in 0..line.size {
     invariant every earlier in 0..at { is_good_at(question, line, earlier) }
 
-    proof goodness_ignores_the_rest(question, line, at + 1, at)
     if fault_at_tip(question, line[..at + 1]) is some(fault) { return WrongTurn { at, fault } }
   }
 

@@ -38,11 +38,6 @@ proof fn a_fall_is_no_climb(height: F64, earlier: F64) {
   claim height - earlier <= 5.0
 }
 
-proof fn goodness_ignores_the_rest(question: Question, line: [Point], drawn: Int, at: Int) {
-  require 0 <= at < drawn <= line.size
-  claim is_good_at(question, line[..drawn], at) == is_good_at(question, line, at)
-}
-
 proof fn stays_below_earlier_points(ground: Ground, path: [Point], at: Int) {
   require 0 <= at < path.size and descends(ground, path)
   claim every earlier in 0..at { ground.height_at(path[at]) < ground.height_at(path[earlier]) }
