@@ -114,8 +114,8 @@ pub fn pick(stream: Stream) { settle(judge_pick(@round.question, stream)) }
 // Each map takes one answer.
 fn settle(take outcome: Verdict) {
   if @verdict is not none { return }
-  (dealt_for, misread) = (@round.dealt_for, outcome.misread())
+  (dealt_for, mark) = (@round.dealt_for, @round.mark(outcome.task, outcome.misread()))
   @verdict = outcome
   follow_subject()
-  @saved.change(it => it.record(dealt_for, misread))
+  @saved.change(it => it.record(dealt_for, mark))
 }

@@ -69,9 +69,12 @@ pub fn Progress.extra(self, landform: Landform) -> Int {
   if landform == @focus { 2 + 2 * trouble } else { trouble }
 }
 
+// What an answer is worth. One that's `right_but_easier` was a pick, on a map dealt for drawing.
+pub type Mark = right | right_but_easier | misread(Landform)
+
 // Records the answer to a map, unless her progress has moved on since that was dealt, as it may
 // have in another tab. So no map counts twice.
-pub fn Progress.record(edit self, dealt_for: Progress, misread: Landform?) {
+pub fn Progress.record(edit self, dealt_for: Progress, mark: Mark) {
   spec is_current = old self == dealt_for
   claim if not is_current { self == old self }
   claim if is_current {
@@ -79,18 +82,22 @@ pub fn Progress.record(edit self, dealt_for: Progress, misread: Landform?) {
   }
 
   // One attempt never counts for or against two landforms.
-  claim every other: Landform {
-    other == (misread else dealt_for.focus) or @skill(other) == (old self).skill(other)
-  }
+  spec counted = if mark is :misread(landform) { landform } else { dealt_for.focus }
+  claim every other: Landform { other == counted or @skill(other) == (old self).skill(other) }
 
-  claim if is_current and misread is some(landform) {
+  claim if is_current and mark is :misread(landform) {
     follows_misreading(self, dealt_for, landform)
   }
 
-  claim if is_current and misread is none { follows_right_answer(self, dealt_for) }
+  claim if is_current and mark == :right { follows_right_answer(self, dealt_for) }
+  claim if is_current and mark == :right_but_easier { follows_easier_answer(self, dealt_for) }
 
   if self != dealt_for { return }
-  if misread is some(landform) { @record_misread(landform) } else { @record_right() }
+  match mark {
+    :right => @record_right()
+    :right_but_easier => @count_as_right()
+    :misread(landform) => @record_misread(landform)
+  }
 }
 
 // The next map is about that landform, with more of it, up to six extra, and with no less shading.
@@ -114,10 +121,19 @@ spec fn follows_right_answer(now: Progress, was: Progress) -> Bool {
     and skill.level == min(4, earlier.level + 1)
     and skill.trouble == max(0, earlier.trouble - 1)
     and skill.times_misread == earlier.times_misread
-    and now.right == was.right + 1
-    and every other: Landform {
-      other == now.focus or goes_before(now, was.focus, now.focus, other)
-    }
+    and is_counted_as_right(now, was)
+}
+
+// She gains no level, and owes as much as she did.
+spec fn follows_easier_answer(now: Progress, was: Progress) -> Bool {
+  is_counted_as_right(now, was)
+    and every landform: Landform { now.skill(landform) == was.skill(landform) }
+}
+
+spec fn is_counted_as_right(now: Progress, was: Progress) -> Bool {
+  now.right == was.right + 1 and every other: Landform {
+    other == now.focus or goes_before(now, was.focus, now.focus, other)
+  }
 }
 
 // Whichever is owed more goes first, then the lower level, and then the next after the last map's.
@@ -137,6 +153,10 @@ fn Progress.record_right(edit self) {
   skill = @skill(@focus)
   level = min(top_level, skill.level + 1)
   @set_skill(@focus, Skill { ..skill, level, trouble: max(0, skill.trouble - 1) })
+  @count_as_right()
+}
+
+fn Progress.count_as_right(edit self) {
   @answered += 1
   @right += 1
   @focus = @weakest()

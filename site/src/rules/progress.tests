@@ -49,3 +49,10 @@ test "of landforms that are owed the same, a lower level comes first, and the re
     expect progress.focus == next
   }
 }
+
+test "a right answer to an easier task is counted, but earns no level and pays off nothing" {
+  start = Progress { seed: 1, focus: :ridge, ridge: Skill { level: 1, trouble: 1 } }
+  var progress = copy start
+  progress.record(start, :right_but_easier)
+  expect progress == Progress { ..start, answered: 1, right: 1 }
+}

@@ -5,7 +5,7 @@ import ./geometry { Point, length_of }
 import ./ground { Ground }
 import ./land { Course, Land }
 import ./landforms { Landform, followed }
-import ./progress { Progress }
+import ./progress { Mark, Progress }
 import ./question { Question, ask }
 import ./terrain { Recipe, invent, map_size }
 import ./verdict { Task }
@@ -18,6 +18,19 @@ pub data Round { dealt_for: Progress, task: Task, question: Question }
 pub fn Round.number(self) -> Int { @dealt_for.answered + 1 }
 pub fn Round.focus(self) -> Landform { @dealt_for.focus }
 pub fn Round.shading(self) -> Int { @dealt_for.shading(@focus()) }
+
+// The nearest stream is usually the right one, except on a map that was dealt for picking.
+pub fn Round.is_easier_by(self, way: Task) -> Bool { @task == :draw and way == :pick }
+
+pub fn Round.mark(self, way: Task, misread: Landform?) -> Mark {
+  claim if misread is some(landform) { result == :misread(landform) }
+  claim if misread is none {
+    result == if @task == :draw and way == :pick { Mark.right_but_easier } else { Mark.right }
+  }
+
+  if misread is some(landform) { return :misread(landform) }
+  if @is_easier_by(way) { :right_but_easier } else { :right }
+}
 
 pub fn deal(progress: Progress) -> Round {
   claim result.dealt_for == progress and result.shading() == progress.shading(progress.focus)

@@ -187,7 +187,7 @@ fn questions_after(misread: Landform) -> List<Question> {
   List.filled_by(6, seed => {
     start = Progress { seed: u32(seed) }
     var progress = copy start
-    progress.record(start, misread)
+    progress.record(start, :misread(misread))
     deal(progress).question
   })
 }

@@ -26,6 +26,12 @@ pub view Asking() {
 
 view StreamChoices() {
   <p>"Follow the drop downhill by eye. The nearest stream isn't always the one."</p>
+  if drill.round.is_easier_by(:pick) {
+    <p class="alert" role="note">
+      "This map is for drawing. A right pick counts as right, but earns no level and doesn't make up "
+      "for a misreading. A wrong one costs as much as ever."
+    </p>
+  }
   <div class="choices">
     for course in drill.round.question.land.courses {
       <button aria-label={course.stream.title} on.click={drill.pick(course.stream)}>

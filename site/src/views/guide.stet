@@ -31,7 +31,8 @@ pub view Guide(on.close) {
       </div>
       <p class="muted">
         "Only your first wrong turn counts, and the next map has more of the landform where you made "
-        "it. Each right answer fades the shading for that map's landform."
+        "it. Each right answer fades the shading for that map's landform, unless you picked the "
+        "stream on a map that was for drawing."
       </p>
       <details>
         <summary>"Keyboard"</summary>

@@ -126,3 +126,43 @@ test "saved progress that can't be read is a fresh start, and a full disk doesn'
     expect tab.has_text(css(".map-bar"), "Map {number} ·")
   }
 }
+
+test "a right pick on a map for drawing is counted but earns no level, as she's told beforehand" {
+  set_time_limit(2m)
+  (tab, question) = open_drill(novice)
+  expect tab.count(css(".task .alert")) == 0
+  tab.click("Pick the stream instead")
+  expect tab.has_text(css(".task .alert"), "counts as right, but earns no level")
+  tab.click(question.stream.title)
+  expect tab.texts(css(".score")) == ["1 of 1 right"] and tab.count(css(".earned")) == 0
+  expect tab.texts(css(".skills li small"))[0] == "Shading 100%"
+  expect tab.texts(css(".forecast")) == ["On to valleys, with 100% shading"]
+}
+
+test "a wrong pick on a map for drawing costs a level" {
+  set_time_limit(2m)
+  skill = Skill { level: 1 }
+  (tab, question) =
+    open_drill(Progress { ..novice, hill: skill, valley: skill, ridge: skill, saddle: skill })
+
+  tab.click("Pick the stream instead")
+  tab.click(if question.stream == :alder { "Birch Creek" } else { "Alder Brook" })
+  expect tab.texts(css(".score")) == ["0 of 1 right"] and tab.count(css(".earned")) == 3
+}
+
+test "a map for picking earns a level, whether she picks or draws" {
+  set_time_limit(2m)
+  is_drawn = each(false, true)
+  (tab, question) = open_drill(Progress { ..novice, answered: 2 })
+  expect tab.count(css(".task .alert")) == 0
+  if is_drawn {
+    tab.click("Draw the path instead")
+    trace_water(tab, question)
+    tab.click("Let it rain")
+  } else {
+    tab.click(question.stream.title)
+  }
+
+  expect tab.texts(css(".score")) == ["1 of 3 right"] and tab.count(css(".earned")) == 1
+  expect tab.texts(css(".skills li small"))[0] == "Shading 60%"
+}
