@@ -23,8 +23,8 @@
 .layers.zoomed { --boost: var(--zoomed-boost) }
 .layers > :global(.shading) { transition: opacity 1.2s }
 
-/* On its own layer, the line can change without the contours being painted again. */
-#map { will-change: opacity }
+/* On their own layers, her line and the rain can change without the contours being painted again. */
+#map, .overlay { will-change: opacity }
 
 .board:has(#map:focus-visible) { outline: 3px solid var(--primary); outline-offset: 2px }
 #map { outline: none }

@@ -108,7 +108,11 @@ view FlatMap() {
     style.translate="{slide.x}% {slide.y}%"
   >
     <Shading ground={@question.land.ground} percent={@shading}/>
-    <Topo question={@question}/>
+    <Topo question={@question}>
+      <svg class="overlay" viewBox="0 0 {map_size.x} {map_size.y}" aria-hidden="true">
+        if drill.lens == :storm { <Rainfall land={@question.land}/> }
+      </svg>
+    </Topo>
     <svg
       id="map"
       viewBox="0 0 {map_size.x} {map_size.y}"
@@ -122,7 +126,6 @@ view FlatMap() {
       on.pointercancel={release(event)}
       on.keydown={if drill.is_drawing { nudge(event) }}
     >
-      if drill.lens == :storm { <Rainfall land={@question.land}/> }
       if drill.is_drawing { <PenLine/> }
       if drill.is_picking { <StreamTargets land={@question.land}/> }
       if drill.verdict is some(verdict) { <OutcomeLines question={@question} verdict={verdict}/> }

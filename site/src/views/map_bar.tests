@@ -56,3 +56,16 @@ test "the close-up goes to the drop for picking, and back to the end of her line
   tab.click("Draw the path instead")
   expect tab.bounding_box(css(".pen-tip")).overlaps(frame)
 }
+
+test "the downpour runs over the contours, but under the names and heights" {
+  set_time_limit(2m)
+  (tab, question) = open_drill(novice)
+  trace_water(tab, question)
+  tab.click("Let it rain")
+  tab.click("Downpour")
+  expect tab.count(css("svg:has(.contour) ~ svg .trickles")) > question.land.courses.size
+  for lettering in [".name", ".height", ".summit"] {
+    over_the_rain = tab.count(css("svg:has(.trickles) ~ svg {lettering}"))
+    expect over_the_rain > 0 and over_the_rain == tab.count(css(lettering))
+  }
+}

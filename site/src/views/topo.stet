@@ -7,11 +7,16 @@ import ../rules/question { Question }
 import ../rules/terrain { map_size }
 import ./svg
 
-pub view Topo(question: Question) {
+// The children are further sheets, which lie over the ground but under its names and heights.
+pub view Topo(question: Question, children: view()) {
   land = question.land
 
   <svg class="topo" viewBox="0 0 {map_size.x} {map_size.y}" aria-hidden="true">
     <Contours contours={land.contours}/>
+    for course in land.courses { <Stream course={course}/> }
+  </svg>
+  children()
+  <svg class="lettering" viewBox="0 0 {map_size.x} {map_size.y}" aria-hidden="true">
     for i, label in lettering.height_labels(land, question.drop) key i {
       <text class="height" transform="{svg.moved_to(label.place)} rotate({label.degrees})">
         {label.level}
@@ -21,7 +26,7 @@ pub view Topo(question: Question) {
       <Summit place={top} height={land.ground.height_at(top)}/>
     }
     for course in land.courses {
-      <Stream course={course} name_place={lettering.name_place(land.ground, course)}/>
+      <Name course={course} place={lettering.name_place(land.ground, course)}/>
     }
   </svg>
 }
@@ -40,10 +45,13 @@ view Summit(place: Point, height: F64) {
   </g>
 }
 
-view Stream(course: Course, name_place: Point) {
+view Stream(course: Course) {
   <polyline class="banks" points={svg.points(course.path)} stroke-width={2.0 * bank_width}/>
   <polyline class="stream" points={svg.points(course.path)}/>
-  <g class="name" transform={svg.moved_to(name_place)}>
+}
+
+view Name(course: Course, place: Point) {
+  <g class="name" transform={svg.moved_to(place)}>
     <circle r="23"/>
     <text class="letter">{course.stream.letter}</text>
     <text class="title" y="-1.45em">{course.stream.title}</text>
