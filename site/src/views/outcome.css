@@ -5,7 +5,8 @@
 
 polyline { fill: none; stroke-width: calc(6px * var(--boost)) }
 .judged { stroke: var(--ink) }
-.unjudged { stroke: var(--ink); stroke-opacity: 0.6; stroke-dasharray: 0 calc(14px * var(--boost)) }
+.unjudged { stroke: var(--ink); stroke-dasharray: calc(16px * var(--boost)) calc(12px * var(--boost)) }
+.unjudged-casing { stroke: white; stroke-width: calc(11px * var(--boost)) }
 .wrong { stroke: var(--wrong); stroke-width: calc(8px * var(--boost)) }
 
 .wrong-turn { fill: none; stroke: var(--wrong); stroke-width: calc(4.5px * var(--boost)) }

@@ -31,7 +31,10 @@ pub view Outcome(question: Question, verdict: Verdict) {
 }
 
 pub view OutcomeLines(question: Question, verdict: Verdict) {
-  if verdict.wrong_turn is none {
+  // Her line's casing goes under the water's path, which it would otherwise hide.
+  if verdict.wrong_turn is some(turn) {
+    <polyline class="unjudged-casing" points={svg.points(verdict.line[turn.at..])}/>
+  } else {
     <polyline class="judged" points={svg.points(verdict.line)}/>
   }
   <polyline class="runoff-casing" points={svg.points(question.path)} pathLength="1"/>
@@ -41,7 +44,7 @@ pub view OutcomeLines(question: Question, verdict: Verdict) {
   }
 }
 
-// What follows the wrong turn is only dotted, since it wasn't judged.
+// What follows the wrong turn is dashed, since it wasn't judged.
 view WrongLine(question: Question, line: [Point], turn: WrongTurn) {
   place = line[turn.at]
   downhill = question.land.ground.fall_at(place).angle().to_degrees()

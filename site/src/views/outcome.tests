@@ -52,9 +52,10 @@ test "a line that climbs is ringed once, where it first did, and can't be change
   depths = drawn(tab, ".side-view polyline.water").map(point => point.y)
   expect depths == depths.sorted() and drawn(tab, ".side-view polyline.hers")[5].y < depths[0]
 
-  // Her line is solid from the drop to the ring, and dotted from there on.
+  // Her line is solid from the drop to the ring, and dashed from there on.
   (judged, rest) = (drawn(tab, "#map .judged"), drawn(tab, "#map .unjudged"))
   expect judged[0].distance(question.drop) < 0.1 and judged.last() == ringed and rest[0] == ringed
+  expect drawn(tab, "#map .unjudged-casing") == rest
 
   // Her line meets the stream below where the water does, so its end is the foot of the chart.
   bank = ground.height_at(rest[rest.size - 1])
