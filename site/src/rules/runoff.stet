@@ -33,7 +33,7 @@ pub fn path_from(ground: Ground, start: Point) -> List<Point> {
   path
 }
 
-fn step_down(ground: Ground, here: Point) -> Point? {
+pub fn step_down(ground: Ground, here: Point) -> Point? {
   claim if result is some(next) { ground.height_at(next) < ground.height_at(here) }
 
   height = ground.height_at(here)

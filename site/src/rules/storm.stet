@@ -1,7 +1,7 @@
 // Rain on the whole map. The divides show as the gaps that the trickles run away from.
 import ./geometry { Point }
-import ./land { Land, Stream }
-import ./runoff { outlet_of, path_from }
+import ./land { Land, Stream, is_dry_until_end }
+import ./runoff { descends, outlet_of, step_down }
 
 const drop_spacing = 46.0
 
@@ -19,14 +19,18 @@ pub fn catchments_of(land: Land) -> List<Catchment> {
 }
 
 // A downpour fills any dimple that it meets, and runs on.
-fn trickle_from(land: Land, drop: Point) -> (Stream?, List<Point>) {
-  var path = List<Point>(), start = drop
+pub fn trickle_from(land: Land, drop: Point) -> (Stream?, List<Point>) {
+  claim result.1.size >= 1 and identical(result.1[0], drop) and descends(land.ground, result.1)
+  claim result.0 == land.stream_at(result.1[result.1.size - 1]) and is_dry_until_end(land, result.1)
+
+  var path: List<Point> = [drop]
   loop {
-    if land.run_from(start) is some(run) { return (run.stream, path + run.path) }
-    path.append(path_from(land.ground, start))
-    end = path[path.size - 1]
-    if land.ground.depth_inside(end) <= 0.0 { return (none, path) }
-    start = outlet_of(land.ground, end) else return (none, path)
+    here = path[path.size - 1]
+    stream = land.stream_at(here)
+    if stream is not none or land.ground.depth_inside(here) <= 0.0 { return (stream, path) }
+    path.push(
+      step_down(land.ground, here) else outlet_of(land.ground, here) else return (none, path)
+    )
   }
 }
 

@@ -1,6 +1,7 @@
 import ./landforms { Landform }
 import ./progress { Progress, Skill }
 import ./round { deal }
+import ./runoff { path_from }
 import ./samples { roof }
 
 test "each side of a divide is one stream's catchment, and no drop is lost" {
@@ -49,5 +50,21 @@ test "on any map, gray rain leaves the map, and other rain ends in its own strea
     expect catchment.trickles.all(
       trickle => land.stream_at(trickle[trickle.size - 1]) == catchment.stream
     )
+  }
+}
+
+// The model path, started again from the outlet of each dimple that it stops in.
+fn end_of_paths(land: Land, drop: Point) -> Point {
+  path = land.run_from(drop)?.path else path_from(land.ground, drop)
+  end = path[path.size - 1]
+  if land.stream_at(end) is not none or land.ground.depth_inside(end) <= 0.0 { return end }
+  end_of_paths(land, outlet_of(land.ground, end) else return end)
+}
+
+test "a trickle ends where the model path does, once that has spilled out of its dimples" {
+  set_time_limit(2m)
+  land = deal(Progress { seed: each(3, 49), answered: 2, focus: :valley }).question.land
+  for drop in drops_over(land.ground.corner()) {
+    expect trickle_from(land, drop).1.last() == end_of_paths(land, drop)
   }
 }
