@@ -20,6 +20,12 @@ pub fn Ground.new(columns: PostCount, rows: PostCount, height: fn(Point) -> F64)
   Ground { columns, rows, heights }
 }
 
+// The same posts, with a new height for each column and row.
+pub fn Ground.with_heights(self, height: fn(Int, Int) -> F64) -> Ground {
+  heights = List.filled_by(@columns * @rows, i => height(i % @columns, i / @columns))
+  Ground { columns: @columns, rows: @rows, heights }
+}
+
 pub fn Ground.post(self, column: Int, row: Int) -> F64 { @heights[row * @columns + column] }
 pub fn Ground.lowest(self) -> F64 { @heights.min() else panic("a ground has posts") }
 pub fn Ground.highest(self) -> F64 { @heights.max() else panic("a ground has posts") }

@@ -2,6 +2,8 @@
 import ./geometry { Point, steps_between }
 import ./ground { Ground }
 import ./land { Land }
+import ./progress { Progress }
+import ./round { deal }
 
 // A divide runs from north to south along x = 500, with `crest` giving its height above the
 // streams. Alder Brook runs south along x = 100, and Birch Creek along x = 900.
@@ -32,3 +34,6 @@ pub fn line_through(corners: [Point]) -> List<Point> {
   for i in 1..corners.size { line.append(steps_between(corners[i - 1], corners[i], 5.0)) }
   line
 }
+
+// The ground of seed 3's first map, on which Alder Brook has a fair culvert at (606, 861).
+pub fn first_land() -> Land { deal(Progress { seed: 3 }).question.land }
