@@ -98,7 +98,7 @@ fn diagnose(question: Question, line: [Point]) -> Fault {
   name_fault(has_climbed, following, left_behind(question, line))
 }
 
-fn direction_at_tip(line: [Point]) -> Point {
+pub fn direction_at_tip(line: [Point]) -> Point {
   require line.size >= 1
 
   tip = line[line.size - 1]
