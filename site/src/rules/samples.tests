@@ -1,4 +1,6 @@
 // Simple lands whose answers can be worked out by hand.
+import ./culvert { Culvert, ask_culvert }
+import ./drainage { Drainage, site_at }
 import ./geometry { Point, steps_between }
 import ./ground { Ground }
 import ./land { Land }
@@ -37,3 +39,9 @@ pub fn line_through(corners: [Point]) -> List<Point> {
 
 // The ground of seed 3's first map, on which Alder Brook has a fair culvert at (606, 861).
 pub fn first_land() -> Land { deal(Progress { seed: 3 }).question.land }
+
+pub fn alder_culvert() -> Culvert {
+  land = first_land()
+  site = site_at(land, Point(606, 861)) else panic("it's in Alder Brook")
+  ask_culvert(Drainage(land), site, :hill) else panic("it's fair")
+}
