@@ -19,12 +19,12 @@ live saved =
 pub live progress = @saved.value
 
 pub var round = deal(@progress)
-pub var sketch = Sketch(@round.question)
+pub var sketch = Sketch(:drop(@round.question))
 pub var answering_by: Task = @round.task
 pub var verdict: Verdict? = none
 
 // Her line is on the map that's showing.
-tested claim @sketch.question.drop == @round.question.drop
+tested claim @sketch.puzzle.start() == @round.question.drop
 
 pub live is_drawing = @verdict is none and @answering_by == :draw
 pub live is_picking = @verdict is none and @answering_by == :pick
@@ -54,7 +54,7 @@ pub var rounds_started = 0
 
 fn start_round() {
   @round = deal(@progress)
-  @sketch = Sketch(@round.question)
+  @sketch = Sketch(:drop(@round.question))
   @answering_by = @round.task
   @verdict = none
   @lens = :map
@@ -104,7 +104,7 @@ pub fn undo() {
 }
 
 pub fn clear() {
-  @sketch = Sketch(@round.question)
+  @sketch = Sketch(:drop(@round.question))
   lift_pen()
 }
 

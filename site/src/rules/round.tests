@@ -43,7 +43,7 @@ fn worst_rise(ground: Ground, path: [Point]) -> F64 {
 
 // Follows the water on down its stream, while swaying 6 m to each side.
 fn shaky_tracing(question: Question) -> Sketch {
-  var sketch = Sketch(question)
+  var sketch = Sketch(:drop(question))
   water = path_from(question.land.ground, question.drop)
   for i, traveled in distances_along(water) {
     sideways = question.land.ground.fall_at(water[i]).unit().across()

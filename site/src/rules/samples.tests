@@ -6,6 +6,7 @@ import ./ground { Ground }
 import ./land { Land }
 import ./progress { Progress }
 import ./round { deal }
+import ./sketch { Sketch }
 
 // A divide runs from north to south along x = 500, with `crest` giving its height above the
 // streams. Alder Brook runs south along x = 100, and Birch Creek along x = 900.
@@ -44,4 +45,11 @@ pub fn alder_culvert() -> Culvert {
   land = first_land()
   site = site_at(land, Point(606, 861)) else panic("it's in Alder Brook")
   ask_culvert(Drainage(land), site, :hill) else panic("it's fair")
+}
+
+// One stroke, straight from the culvert through the corners and back.
+pub fn outline_through(culvert: Culvert, corners: [Point]) -> Sketch {
+  var sketch = Sketch(:culvert(culvert))
+  for corner in corners + [culvert.place()] { sketch.draw_to(corner) }
+  sketch
 }

@@ -1,62 +1,95 @@
 // The line that the trainee is drawing.
 import ./geometry { Point, has_no_gaps, is_in_range, steps_between }
-import ./land { Stream, is_dry_until_end }
-import ./question { Question }
+import ./land { Stream }
+import ./outline { closes_at, is_closed_at }
+import ./puzzle { Puzzle }
 
 // The points are this close together, so that a quick stroke can't jump a ridge or a stream.
 const point_spacing = 5.0
 
-// It holds its question, so that it can't be drawn on one map and judged on another.
+// It holds its puzzle, so that it can't be drawn on one map and judged on another.
 pub type Sketch {
-  pub readonly question: Question,
+  pub readonly puzzle: Puzzle,
   pub readonly line: List<Point>,
-  pub readonly reached: Stream? = none,
+  pub readonly is_finished: Bool = false,
   // How long the line was before each stroke.
   stroke_starts: List<Size> = [],
   is_in_stroke: Bool = false,
 }
-  // It starts at the drop, has no gaps, and ends at the first stream that it touches.
-  claim @line.size >= 1 and identical(@line[0], @question.drop)
+  // It starts at the drop or the culvert, has no gaps, and is finished at its first chance.
+  claim @line.size >= 1 and identical(@line[0], @puzzle.start())
   claim has_no_gaps(@line)
-  claim is_dry_until_end(@question.land, @line)
-  claim @reached == @question.land.stream_at(@line[@line.size - 1])
+  claim every at in 0..@line.size - 1 { not finishes_at(@puzzle, @line, at) }
+  claim @is_finished == finishes_at(@puzzle, @line, @line.size - 1)
   // Each stroke drew something, and she can draw on from wherever one began or ended.
   claim every start in @stroke_starts { 1 <= start < @line.size and is_in_range(@line[start - 1]) }
   claim every later in 0..@stroke_starts.size {
     every earlier in 0..later { @stroke_starts[earlier] < @stroke_starts[later] }
   }
-  claim @reached is not none or is_in_range(@line[@line.size - 1])
+  claim @is_finished or is_in_range(@line[@line.size - 1])
 
-pub fn Sketch.new(question: Question) -> Sketch {
-  claim identical(result.question, question) and result.is_blank()
+// A drop's path ends in a stream. An outline crosses streams, and ends where it closes.
+spec fn finishes_at(puzzle: Puzzle, line: [Point], at: Int) -> Bool {
+  require 0 <= at < line.size
 
-  Sketch { question, line: [question.drop] }
+  match puzzle {
+    :drop(question) => question.land.stream_at(line[at]) is not none
+    :culvert(culvert) => closes_at(culvert.place(), line, at)
+  }
+}
+
+fn is_finished_at(puzzle: Puzzle, line: [Point], at: Int) -> Bool {
+  require 0 <= at < line.size
+  claim result == finishes_at(puzzle, line, at)
+
+  match puzzle {
+    :drop(question) => question.land.stream_at(line[at]) is not none
+    :culvert(culvert) => is_closed_at(culvert.place(), line, at)
+  }
+}
+
+pub fn Sketch.new(puzzle: Puzzle) -> Sketch {
+  claim identical(result.puzzle, puzzle) and result.is_blank()
+
+  Sketch { puzzle, line: [puzzle.start()] }
 }
 
 pub fn Sketch.tip(self) -> Point { @line[@line.size - 1] }
 pub fn Sketch.is_blank(self) -> Bool { @line.size == 1 }
 
+// The stream that a drop's path has come to.
+pub fn Sketch.reached(self) -> Stream? {
+  if @puzzle is :drop(question) { question.land.stream_at(@tip()) } else { none }
+}
+
+// The line as she sees it. A closed outline runs on straight to its culvert.
+pub fn Sketch.shown(self) -> List<Point> {
+  is_closed = @is_finished and @puzzle is :culvert(_)
+  if is_closed { @line + steps_between(@tip(), @line[0], point_spacing) } else { @line }
+}
+
 pub fn Sketch.draw_to(edit self, target: Point) {
   spec was = old self
-  spec goal = was.question.land.ground.nearest_inside(target)
+  spec goal = was.puzzle.land().ground.nearest_inside(target)
 
-  // What she has drawn stays, and the line follows the pen until it meets a stream.
-  claim identical(@question, was.question)
+  // What she has drawn stays, and the line follows the pen until it's finished.
+  claim identical(@puzzle, was.puzzle)
   claim @line.size >= was.line.size and identical(@line[..was.line.size], was.line[..])
-  claim if @reached is none and target.is_finite() and goal.distance(was.tip()) >= 5.0 {
+  claim if not @is_finished and target.is_finite() and goal.distance(was.tip()) >= 5.0 {
     identical(@tip(), goal)
   }
 
-  if @reached is not none or not target.is_finite() { return }
-  end = @question.land.ground.nearest_inside(target)
+  if @is_finished or not target.is_finite() { return }
+  end = @puzzle.land().ground.nearest_inside(target)
   if end.distance(@tip()) < point_spacing { return }
   steps = steps_between(@tip(), end, point_spacing)
   if not @is_in_stroke { @stroke_starts.push(@line.size) }
   @is_in_stroke = true
-  arrival =
-    steps.find_where(point => @question.land.stream_at(point) is not none) else steps.size - 1
-  @line.extend(steps[..arrival + 1])
-  @reached = @question.land.stream_at(steps[arrival])
+  for step in steps {
+    @line.push(step)
+    @is_finished = is_finished_at(@puzzle, @line, @line.size - 1)
+    if @is_finished { break }
+  }
 }
 
 pub fn Sketch.lift(edit self) { @is_in_stroke = false }
@@ -64,6 +97,6 @@ pub fn Sketch.lift(edit self) { @is_in_stroke = false }
 // Takes back the latest stroke.
 pub fn Sketch.undo(edit self) {
   @line.truncate(@stroke_starts.pop() else return)
-  @reached = none
+  @is_finished = false
   @is_in_stroke = false
 }

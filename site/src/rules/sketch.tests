@@ -1,21 +1,21 @@
 import ./question { ask }
-import ./samples { roof }
+import ./samples { alder_culvert, outline_through, roof }
 
 fn blank() -> Sketch {
-  Sketch(ask(roof(), Point(600, 300)) else panic("the drop is fair"))
+  Sketch(:drop(ask(roof(), Point(600, 300)) else panic("the drop is fair")))
 }
 
 test "a line stops at the first stream that it touches, and can't be drawn on from there" {
   var sketch = blank()
   sketch.draw_to(Point(1000, 300))
   sketch.draw_to(Point(0, 300))
-  expect sketch.reached == :birch and sketch.tip().distance(Point(885, 300)) <= 5.0
+  expect sketch.reached() == :birch and sketch.tip().distance(Point(885, 300)) <= 5.0
 }
 
 test "a line stays on the map" {
   var sketch = blank()
   sketch.draw_to(Point(600, -900))
-  expect sketch.tip() == Point(600, 0) and sketch.reached is none
+  expect sketch.tip() == Point(600, 0) and sketch.reached() is none
 }
 
 test "undo takes back one whole stroke at a time, and ignores a press that drew nothing" {
@@ -27,7 +27,7 @@ test "undo takes back one whole stroke at a time, and ignores a press that drew 
   sketch.lift()
   sketch.draw_to(Point(500, 500))
   sketch.undo()
-  expect sketch.tip() == Point(700, 300) and sketch.reached is none
+  expect sketch.tip() == Point(700, 300) and sketch.reached() is none
   sketch.undo()
   sketch.undo()
   expect sketch.line == [Point(600, 300)]
@@ -46,7 +46,7 @@ test "a quick stroke can't jump a stream, at any angle" {
   for south in 0..700 {
     var sketch = copy start
     sketch.draw_to(Point(0, 300.0 + F64(south)))
-    expect sketch.reached == :alder and 109.0 < sketch.tip().x < 115.0
+    expect sketch.reached() == :alder and 109.0 < sketch.tip().x < 115.0
   }
 }
 
@@ -79,4 +79,23 @@ test "undo agrees with keeping a copy of the line from before each stroke" (
       }
     }
   }
+}
+
+test "an outline crosses streams, closes once it has been out and come back, and can be reopened" {
+  set_time_limit(2m)
+  culvert = alder_culvert()
+  expect not outline_through(culvert, [Point(550, 800)]).is_finished
+
+  var sketch = outline_through(culvert, [Point(687, 803), Point(500, 740)])
+  expect sketch.is_finished and sketch.reached() is none
+  expect Point(500, 740).distance_to_any(sketch.line) == 0.0
+  expect 45.0 < sketch.tip().distance(culvert.place()) <= 50.0
+  closed = sketch.shown()
+  expect closed.last() == culvert.place()
+
+  sketch.lift()
+  sketch.draw_to(Point(900, 900))
+  expect sketch.shown() == closed
+  sketch.undo()
+  expect not sketch.is_finished and sketch.shown() == [culvert.place()]
 }

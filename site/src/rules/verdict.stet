@@ -1,9 +1,10 @@
-// The outcome of an attempt, whether it was drawn or picked.
+// The outcome of an attempt, whether it was drawn, picked or outlined.
 import ./detour { easiest_way, leads_to }
 import ./geometry { Point }
 import ./judge { WrongTurn, first_wrong_turn }
 import ./land { Stream }
 import ./landforms { Landform }
+import ./outline { Slip, closes_at, first_slip, is_good_outline }
 import ./question { Question }
 import ./sketch { Sketch }
 
@@ -20,24 +21,25 @@ pub fn Verdict.misread(self) -> Landform? {
 
 // A line that hasn't reached a stream isn't an answer yet.
 pub fn judge_sketch(sketch: Sketch) -> Verdict? {
-  claim (result is none) == (sketch.reached is none)
-  claim if result is some(verdict) {
-    verdict.wrong_turn == first_wrong_turn(sketch.question, sketch.line)
+  claim (result is not none) == (sketch.puzzle is :drop(_) and sketch.is_finished)
+  claim if result is some(verdict) and sketch.puzzle is :drop(question) {
+    verdict.wrong_turn == first_wrong_turn(question, sketch.line)
   }
 
-  claim if result is some(verdict) {
+  claim if result is some(verdict) and sketch.puzzle is :drop(question) {
     verdict.task == :draw
       and identical(verdict.line, sketch.line)
-      and leads_to(sketch.question.land, verdict.line, sketch.question.drop, verdict.reached)
+      and leads_to(question.land, verdict.line, question.drop, verdict.reached)
   }
 
   // She's never praised for a line to a wrong stream.
   claim if result is some(verdict) and verdict.wrong_turn is none {
-    verdict.reached == sketch.question.stream
+    sketch.puzzle is :drop(question) and verdict.reached == question.stream
   }
 
-  reached = try sketch.reached
-  wrong_turn = first_wrong_turn(sketch.question, sketch.line)
+  :drop(asked) = sketch.puzzle else return none
+  reached = try sketch.reached()
+  wrong_turn = first_wrong_turn(asked, sketch.line)
   Verdict { task: :draw, line: sketch.line, reached, wrong_turn }
 }
 
@@ -57,4 +59,25 @@ pub fn judge_pick(question: Question, stream: Stream) -> Verdict {
 
   line = easiest_way(question.land, question.drop, stream)
   Verdict { task: :pick, line, reached: stream, wrong_turn: first_wrong_turn(question, line) }
+}
+
+// The outcome of an outline. Its line includes the straight run back to the culvert.
+pub data Appraisal { line: List<Point>, slip: Slip? }
+
+// An outline that hasn't closed isn't an answer yet.
+pub fn judge_outline(sketch: Sketch) -> Appraisal? {
+  claim (result is not none)
+    == (sketch.puzzle is :culvert(culvert)
+      and closes_at(culvert.place(), sketch.line, sketch.line.size - 1))
+
+  claim if result is some(appraisal) and sketch.puzzle is :culvert(culvert) {
+    appraisal.slip == first_slip(culvert.land(), culvert.divide, sketch.line)
+      and (appraisal.slip is none)
+        == is_good_outline(culvert.land().ground, culvert.divide, sketch.line)
+      and identical(appraisal.line[..sketch.line.size], sketch.line[..])
+  }
+
+  :culvert(asked) = sketch.puzzle else return none
+  if not sketch.is_finished { return none }
+  Appraisal { line: sketch.shown(), slip: first_slip(asked.land(), asked.divide, sketch.line) }
 }

@@ -1,5 +1,7 @@
+import ./culvert { Culvert }
+import ./outline { Flaw }
 import ./question { ask }
-import ./samples { pass, roof }
+import ./samples { alder_culvert, outline_through, pass, roof }
 
 test "picking the stream beyond a saddle is blamed on the saddle" {
   question = ask(pass(), Point(545, 400)) else panic("the drop is fair")
@@ -17,7 +19,7 @@ test "picking the stream behind a plain slope is blamed on the hillside" {
 
 test "a line is judged once it reaches a stream, and the right stream doesn't excuse a climb" {
   question = ask(roof(), Point(750, 300)) else panic("the drop is fair")
-  var sketch = Sketch(question)
+  var sketch = Sketch(:drop(question))
   sketch.draw_to(Point(680, 250))
   expect judge_sketch(sketch) is none
   sketch.draw_to(Point(900, 370))
@@ -27,7 +29,52 @@ test "a line is judged once it reaches a stream, and the right stream doesn't ex
 
 test "a line that follows a ridge and then runs down correctly counts against ridges" {
   question = ask(roof(), Point(535, 300)) else panic("the drop is fair")
-  var sketch = Sketch(question)
+  var sketch = Sketch(:drop(question))
   for corner in [Point(510, 600), Point(900, 795)] { sketch.draw_to(corner) }
   expect judge_sketch(sketch)?.misread() == :ridge
+}
+
+const round_alder: List<Point> = [
+  Point(500, 740), Point(520, 510), Point(720, 580), Point(940, 580), Point(970, 920),
+  Point(770, 970),
+]
+
+fn appraised(culvert: Culvert, corners: [Point]) -> Appraisal {
+  judge_outline(outline_through(culvert, corners)) else panic("it closes")
+}
+
+fn is_ringed(appraisal: Appraisal, flaw: Flaw, ring: Point, landform: Landform) -> Bool {
+  slip = appraisal.slip else return false
+  slip.flaw == flaw and slip.landform == landform and appraisal.line[slip.at].distance(ring) < 15.0
+}
+
+test "a rough outline passes either way round, and so does the divide itself" {
+  set_time_limit(2m)
+  culvert = alder_culvert()
+  for corners in [round_alder, culvert.divide] {
+    expect appraised(culvert, corners).slip is none
+    expect appraised(culvert, corners.reversed()).slip is none
+  }
+}
+
+test "an outline is blamed on the landform at its first wrong turn" {
+  set_time_limit(2m)
+  culvert = alder_culvert()
+  bulge = [Point(720, 470), Point(1050, 580), Point(940, 600)]
+  bulging = round_alder[..3] + bulge + round_alder[4..]
+  expect is_ringed(appraised(culvert, bulging), :takes_in, Point(720, 520), :saddle)
+  expect is_ringed(appraised(culvert, bulging.reversed()), :takes_in, Point(997, 590), :hill)
+
+  off_the_spur = round_alder[..1] + [Point(380, 740)] + round_alder[1..]
+  expect is_ringed(appraised(culvert, off_the_spur), :takes_in, Point(450, 740), :ridge)
+
+  up_the_stream = [Point(687, 803)] + round_alder[2..]
+  expect is_ringed(appraised(culvert, up_the_stream), :leaves_out, Point(651, 829), :valley)
+}
+
+test "an outline that only goes out and back is ringed where it closed, if it does close" {
+  set_time_limit(2m)
+  culvert = alder_culvert()
+  expect is_ringed(appraised(culvert, [Point(500, 740)]), :stops_short, Point(573, 823), :ridge)
+  expect judge_outline(outline_through(culvert, [Point(550, 800)])) is none
 }

@@ -44,7 +44,7 @@ view StreamChoices() {
 
 view DrawingControls() {
   <p role="status">
-    if drill.sketch.reached is some(stream) {
+    if drill.sketch.reached() is some(stream) {
       "Your line reaches {stream.title}. Let it rain, and see whether the water agrees."
     } else if drill.sketch.is_blank() {
       "Drag from the drop to the stream that it reaches. Water runs downhill, square to each contour."
@@ -53,7 +53,7 @@ view DrawingControls() {
     }
   </p>
   <div class="row">
-    <button class="primary" disabled={drill.sketch.reached is none} on.click={drill.submit_line()}>
+    <button class="primary" disabled={drill.sketch.reached() is none} on.click={drill.submit_line()}>
       <Icon name={icons.cloud_rain}/>"Let it rain"
     </button>
     <button class="ghost" disabled={drill.sketch.is_blank()} on.click={drill.undo()}>"Undo"</button>

@@ -140,7 +140,7 @@ view PenLine() {
   <polyline class="pen-line" points={svg.points(drill.sketch.line)}/>
   <circle
     class="pen-tip"
-    class.arrived={drill.sketch.reached is not none}
+    class.arrived={drill.sketch.reached() is not none}
     cx={tip.x}
     cy={tip.y}
     r="10"
