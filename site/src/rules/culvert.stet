@@ -66,7 +66,7 @@ spec fn has_neighbors_that_pass(drainage: Drainage, site: Site, divide: [Point])
     and passes_either_way(drainage.land, divide, below)
 }
 
-spec fn passes_the_focus(land: Land, divide: [Point], focus: Landform) -> Bool {
+pub spec fn passes_the_focus(land: Land, divide: [Point], focus: Landform) -> Bool {
   any point in divide {
     match focus {
       :hill => any summit in land.summits { point.distance(summit) <= 30.0 }

@@ -35,7 +35,7 @@ pub fn Round.mark(self, way: Task, misread: Landform?) -> Mark {
 pub fn deal(progress: Progress) -> Round {
   claim result.dealt_for == progress and result.shading() == progress.shading(progress.focus)
   claim (result.task == :pick) == (progress.answered % 3 == 2)
-  claim before invent(_, recipe) { recipe == recipe_for(progress) }
+  claim before invent(_, recipe, _) { recipe == recipe_for(progress) }
 
   number = progress.answered + 1
   task: Task = if number % 3 == 0 { :pick } else { :draw }

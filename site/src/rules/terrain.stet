@@ -16,10 +16,12 @@ pub const map_size = post_position(columns - 1, rows - 1)
 // How many of each landform to build. Others arise between these by themselves.
 pub data Recipe { hills: Int, valleys: Int, ridges: Int, saddles: Int }
 
-// Returns none if the land came out unfit to teach from, so the caller should try again.
-pub fn invent(edit rng: Rng, recipe: Recipe) -> Land? {
+// Returns none if the land came out unfit to teach from, so the caller should try again. Haste
+// saves most of the tries' time, but leads to other lands from the same seed.
+pub fn invent(edit rng: Rng, recipe: Recipe, is_hasty: Bool = false) -> Land? {
   stream_count = 3 + rng.below(2)
   var valleys = Valleys(edit rng, map_size, stream_count)
+  if is_hasty and not valleys.springs().all(is_promising) { return none }
   for _ in 0..recipe.valleys { valleys.add_branch(edit rng) }
 
   var mounds = Mounds(valleys, survey(point => valleys.height_at(point)))
@@ -35,6 +37,11 @@ pub fn invent(edit rng: Rng, recipe: Recipe) -> Land? {
   // The waves moved the valleys, so the springs have to move with them.
   land = Land(ground, valleys.springs().map(spring => spring * 2.0 - bent(spring, waves)))
   if land.courses.all(course => is_sound(land, course)) { land } else { none }
+}
+
+// A spring that's planned nearer to an edge than this seldom comes out sound.
+fn is_promising(spring: Point) -> Bool {
+  240.0 < spring.x < map_size.x - 240.0 and 240.0 < spring.y < map_size.y - 240.0
 }
 
 // Smoothing would blur any finer detail, so it's enough to measure at every other post.

@@ -53,7 +53,11 @@ view DrawingControls() {
     }
   </p>
   <div class="row">
-    <button class="primary" disabled={drill.sketch.reached() is none} on.click={drill.submit_line()}>
+    <button
+      class="primary"
+      disabled={drill.sketch.reached() is none}
+      on.click={drill.submit_line()}
+    >
       <Icon name={icons.cloud_rain}/>"Let it rain"
     </button>
     <button class="ghost" disabled={drill.sketch.is_blank()} on.click={drill.undo()}>"Undo"</button>

@@ -1,0 +1,78 @@
+// Looks for a fair culvert on a land. Following the rain from every post is slow, so a sparse
+// sample of it first shows whether there's likely to be one, and where.
+import random { Rng }
+import ./culvert {
+  Culvert, ask_culvert, comes_near, edge_margin, least_hectares, passes_the_focus, slack,
+}
+import ./drainage { Drainage, Site, meeting_from }
+import ./geometry { Point }
+import ./ground { post_position }
+import ./land { Land }
+import ./landforms { Landform }
+import ./lettering { name_place }
+
+// The samples are 40 m apart.
+const posts_per_sample = 4
+const hectares_per_sample = 0.16
+
+// A stream's name would hide a culvert that's nearer to it than this.
+const name_room = 120.0
+
+data Sample { place: Point, meeting: Site? }
+
+pub fn place_culvert(edit rng: Rng, land: Land, focus: Landform) -> Culvert? {
+  claim if result is some(culvert) {
+    identical(culvert.land(), land) and passes_the_focus(land, culvert.divide, focus)
+  }
+
+  var sites = likely_sites(land, focus)
+  if sites.is_empty() { return none }
+  rng.shuffle(edit sites)
+  drainage = Drainage(land)
+  for site in sites {
+    if ask_culvert(drainage, site, focus) is some(culvert) { return culvert }
+  }
+
+  none
+}
+
+fn likely_sites(land: Land, focus: Landform) -> List<Site> {
+  samples = samples_of(land)
+  var sites = List<Site>()
+  for course in land.courses {
+    name = name_place(land.ground, course)
+    for at in 2 * slack..course.path.size - slack by slack {
+      site = Site { stream: course.stream, at }
+      is_in_view = course.path[at].distance(name) > name_room
+      if is_in_view and looks_fair(land, samples, site, focus) { sites.push(site) }
+    }
+  }
+
+  sites
+}
+
+fn samples_of(land: Land) -> List<Sample> {
+  var samples = List<Sample>()
+  for row in 0..land.ground.rows by posts_per_sample {
+    for column in 0..land.ground.columns by posts_per_sample {
+      place = post_position(column, row)
+      samples.push(Sample { place, meeting: meeting_from(land, place) })
+    }
+  }
+
+  samples
+}
+
+fn gathered(samples: [Sample], site: Site) -> List<Point> {
+  samples.filter(sample => site.gathers(sample.meeting)).map(sample => sample.place)
+}
+
+// A side valley that joins near the site shows as a jump in the number of samples.
+fn looks_fair(land: Land, samples: [Sample], site: Site, focus: Landform) -> Bool {
+  above = gathered(samples, Site { ..site, at: site.at - slack })
+  below = gathered(samples, Site { ..site, at: site.at + slack })
+  F64(above.size) * hectares_per_sample >= least_hectares
+    and F64(below.size) <= 1.12 * F64(above.size)
+    and below.all(place => land.ground.depth_inside(place) > edge_margin + 10.0)
+    and comes_near(land, above, focus, 40.0)
+}
