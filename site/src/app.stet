@@ -39,7 +39,7 @@ view Page() {
       <aside class="stack">
         <div class="card stack task">
           if drill.verdict is some(verdict) {
-            <Outcome question={drill.round.question} verdict={verdict}/>
+            <Outcome answer={verdict}/>
           } else {
             <Asking/>
           }

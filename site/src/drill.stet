@@ -5,7 +5,7 @@ import ./rules/land { Stream }
 import ./rules/progress { Progress }
 import ./rules/round { deal }
 import ./rules/sketch { Sketch }
-import ./rules/verdict { Task, Verdict, judge_pick, judge_sketch }
+import ./rules/verdict { Answer, Task, answer_drawn, judge_pick }
 import ./rules/zoom
 
 fn beginner() -> Progress { Progress { seed: u32(Random.below(1_000_000_000)) } }
@@ -19,12 +19,15 @@ live saved =
 pub live progress = @saved.value
 
 pub var round = deal(@progress)
-pub var sketch = Sketch(:drop(@round.question))
+pub var sketch = Sketch(@round.puzzle)
 pub var answering_by: Task = @round.task
-pub var verdict: Verdict? = none
+pub var verdict: Answer? = none
 
 // Her line is on the map that's showing.
-tested claim @sketch.puzzle.start() == @round.question.drop
+tested claim @sketch.puzzle.start() == @round.puzzle.start()
+
+// A culvert's map can't be switched to picking.
+tested claim @answering_by == :draw or @round.puzzle is :drop(_)
 
 pub live is_drawing = @verdict is none and @answering_by == :draw
 pub live is_picking = @verdict is none and @answering_by == :pick
@@ -39,11 +42,11 @@ pub table Lens | label: Str {
 pub var lens = Lens.map
 pub var close_up: Point? = none
 
-// The place that the page is talking about: the end of her line, her wrong turn, or else the drop.
+// The place that the page is talking about: the end of her line, her wrong turn, or else the drop
+// or the culvert.
 fn subject() -> Point {
   if @is_drawing { return @sketch.tip() }
-  if @verdict is some(verdict) and verdict.wrong_turn is some(turn) { return verdict.line[turn.at] }
-  @round.question.drop
+  @verdict?.ringed() else @round.puzzle.start()
 }
 
 // Only the pen may leave a close-up, which can't move during a stroke.
@@ -54,7 +57,7 @@ pub var rounds_started = 0
 
 fn start_round() {
   @round = deal(@progress)
-  @sketch = Sketch(:drop(@round.question))
+  @sketch = Sketch(@round.puzzle)
   @answering_by = @round.task
   @verdict = none
   @lens = :map
@@ -104,17 +107,21 @@ pub fn undo() {
 }
 
 pub fn clear() {
-  @sketch = Sketch(:drop(@round.question))
+  @sketch = Sketch(@round.puzzle)
   lift_pen()
 }
 
-pub fn submit_line() { settle(judge_sketch(@sketch) else return) }
-pub fn pick(stream: Stream) { settle(judge_pick(@round.question, stream)) }
+pub fn submit_line() { settle(answer_drawn(@sketch) else return) }
+
+pub fn pick(stream: Stream) {
+  :drop(question) = @round.puzzle else return
+  settle(:drop(question, judge_pick(question, stream)))
+}
 
 // Each map takes one answer.
-fn settle(take outcome: Verdict) {
+fn settle(take outcome: Answer) {
   if @verdict is not none { return }
-  (dealt_for, mark) = (@round.dealt_for, @round.mark(outcome.task, outcome.misread()))
+  (dealt_for, mark) = (@round.dealt_for, @round.mark(outcome.task(), outcome.misread()))
   @verdict = outcome
   follow_subject()
   @saved.change(it => it.record(dealt_for, mark))

@@ -1,20 +1,32 @@
 // Steps that the page tests share. A test deals the page's map for itself, to know the answers.
 import json
 import test_tabs { BrowserTab, css, open_blank_tab }
+import ./rules/culvert { Culvert }
 import ./rules/geometry { Point }
 import ./rules/progress { Progress }
 import ./rules/question { Question }
 import ./rules/round { deal }
+import ./rules/samples { culvert_of, question_of }
 
 pub const novice = Progress { seed: 3 }
 
+pub const fifth_map = Progress { ..novice, answered: 4 }
+
 pub fn map() -> Text { css("#map") }
 
-pub fn open_drill(progress: Progress) -> (BrowserTab, Question) {
+pub fn open_with(progress: Progress) -> BrowserTab {
   tab = open_blank_tab()
   tab.store(:local, "progress", json.encode(progress))
   tab.visit("/")
-  (tab, deal(progress).question)
+  tab
+}
+
+pub fn open_drill(progress: Progress) -> (BrowserTab, Question) {
+  (open_with(progress), question_of(deal(progress)))
+}
+
+pub fn open_culvert(progress: Progress) -> (BrowserTab, Culvert) {
+  (open_with(progress), culvert_of(deal(progress)))
 }
 
 pub fn drag_through(tab: BrowserTab, points: [Point]) {
@@ -43,6 +55,11 @@ pub fn trace_water(tab: BrowserTab, question: Question) { drag_through(tab, alon
 pub fn trace_uphill(tab: BrowserTab, question: Question) {
   uphill = question.drop - question.land.ground.fall_at(question.drop).unit() * 60.0
   drag_through(tab, [question.drop, uphill, question.land.courses[Int(question.stream)].path[9]])
+}
+
+// A point about every 60 m along the divide, from the culvert and back to it.
+pub fn along_divide(culvert: Culvert) -> List<Point> {
+  List.filled_by(culvert.divide.size.ceil_div(14), i => culvert.divide[i * 14]) + [culvert.place()]
 }
 
 pub fn parse_points(text: Str) -> List<Point> {

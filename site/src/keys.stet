@@ -18,7 +18,7 @@ fn available() -> List<Command<Shortcut>> {
       Command { id: :undo, label: "Undo", keys: "backspace" },
       Command { id: :rain, label: "Let it rain", keys: "r" },
     ]
-    :pick => drill.round.question.land.courses.map(course => {
+    :pick => drill.round.puzzle.land().courses.map(course => {
       stream = course.stream
       Command { id: Shortcut.pick(stream), label: stream.title, keys: stream.letter.lower_ascii() }
     })

@@ -1,5 +1,5 @@
 import test_tabs { css }
-import ./helpers { map, novice, open_drill, pen_tip, trace_water }
+import ./helpers { fifth_map, map, novice, open_culvert, open_drill, pen_tip, trace_water }
 import ./rules/geometry { Point }
 
 with test_tabs
@@ -23,4 +23,16 @@ test "the arrows draw, and each shortcut works only at its own step" {
   tab.click("Pick the stream instead")
   tab.press("b")
   expect tab.has_text(css(".task"), "Birch Creek") and tab.is_visible("Next map")
+}
+
+test "an outline can be drawn and answered by the keys, though not before it has closed" {
+  set_time_limit(2m)
+  (tab, _) = open_culvert(fifth_map)
+  tab.focus(map())
+  for _ in 0..11 { tab.press("up") }
+  for _ in 0..7 { tab.press("down") }
+  for key in ["backspace", "backspace", "r"] { tab.press(key) }
+  expect tab.is_disabled("Let it rain")
+  for key in ["down", "down", "r"] { tab.press(key) }
+  expect tab.texts(css(".score")) == ["0 of 5 right"]
 }

@@ -1,19 +1,23 @@
-// Deals the next map: ground that's shaped by the trainee's progress, and a drop on its focus.
+// Deals the next map: ground that's shaped by the trainee's progress, and a drop or a culvert
+// that suits its focus.
 import random { Rng }
 import ./chance { somewhere }
+import ./culvert { passes_the_focus }
 import ./geometry { Point, length_of }
 import ./ground { Ground }
 import ./land { Course, Land }
 import ./landforms { Landform, followed }
 import ./progress { Mark, Progress }
+import ./puzzle { Puzzle }
 import ./question { Question, ask }
+import ./siting { place_culvert }
 import ./terrain { Recipe, invent, map_size }
 import ./verdict { Task }
 
 // On flatter ground than this, the contours are too far apart to show which way a drop sets off.
 const least_slope = 0.12
 
-pub data Round { dealt_for: Progress, task: Task, question: Question }
+pub data Round { dealt_for: Progress, task: Task, puzzle: Puzzle }
 
 pub fn Round.number(self) -> Int { @dealt_for.answered + 1 }
 pub fn Round.focus(self) -> Landform { @dealt_for.focus }
@@ -34,18 +38,29 @@ pub fn Round.mark(self, way: Task, misread: Landform?) -> Mark {
 
 pub fn deal(progress: Progress) -> Round {
   claim result.dealt_for == progress and result.shading() == progress.shading(progress.focus)
-  claim (result.task == :pick) == (progress.answered % 3 == 2)
+  claim (result.puzzle is :culvert(_)) == (progress.answered % 5 == 4)
+  claim (result.task == :pick) == (progress.answered % 3 == 2 and result.puzzle is :drop(_))
+  claim if result.puzzle is :culvert(culvert) {
+    passes_the_focus(culvert.land(), culvert.divide, progress.focus)
+  }
+
   claim before invent(_, recipe, _) { recipe == recipe_for(progress) }
 
   number = progress.answered + 1
-  task: Task = if number % 3 == 0 { :pick } else { :draw }
+  has_culvert = number % 5 == 0
+  task: Task = if number % 3 == 0 and not has_culvert { :pick } else { :draw }
   var rng = random.stream(progress.seed, number)
 
-  // Most lands are fit, and have a fair drop, so this seldom takes more than a few tries.
+  // Most lands are fit, and have a fair place, so this seldom takes more than a few tries.
   loop {
-    land = invent(edit rng, recipe_for(progress)) else continue
-    question = place_drop(edit rng, land, progress.focus, task) else continue
-    return Round { dealt_for: progress, task, question }
+    land = invent(edit rng, recipe_for(progress), is_hasty: has_culvert) else continue
+    puzzle: Puzzle = if has_culvert {
+      :culvert(place_culvert(edit rng, land, progress.focus) else continue)
+    } else {
+      :drop(place_drop(edit rng, land, progress.focus, task) else continue)
+    }
+
+    return Round { dealt_for: progress, task, puzzle }
   }
 }
 

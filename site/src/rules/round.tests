@@ -5,8 +5,9 @@ import ./judge { WrongTurn, first_wrong_turn, misread_saddle }
 import ./land { Stream }
 import ./progress { Skill }
 import ./runoff { path_from }
+import ./samples { culvert_of, outline_through, question_of }
 import ./sketch { Sketch }
-import ./verdict { judge_pick, judge_sketch }
+import ./verdict { judge_outline, judge_pick, judge_sketch }
 
 test "each landform's extras go to its own part of the recipe" {
   progress = Progress { seed: 1, focus: :saddle, saddle: Skill { trouble: 2 } }
@@ -81,7 +82,7 @@ fn blames_from_rim(question: Question) -> List<WrongTurn> {
 test "a dealt question is fair" {
   set_time_limit(3m)
   seed = each(0..48)
-  question = sample_round(seed).question
+  question = question_of(sample_round(seed))
   expect worst_rise(question.land.ground, question.path) < 0.1
 
   // The proof covers a grid around the drop, and this tries points between those.
@@ -105,7 +106,7 @@ test "every landform gets a fair map, to draw or to pick, whatever she has misre
   troubles = each(0..81)  // Its four digits in base 3 are the four landforms' trouble.
   progress = Progress {
     seed: u32(troubles * 4 + Int(focus)),
-    answered: troubles % 5,
+    answered: [0, 1, 2, 3, 6][troubles % 5],  // The map after 4 answers has a culvert.
     focus,
     hill: Skill { trouble: troubles % 3 },
     valley: Skill { trouble: troubles / 3 % 3 },
@@ -113,7 +114,7 @@ test "every landform gets a fair map, to draw or to pick, whatever she has misre
     saddle: Skill { trouble: troubles / 27 },
   }
 
-  question = deal(progress).question
+  question = question_of(deal(progress))
   expect widest_parting(question) <= 140.0
   expect first_wrong_turn(question, question.path) is none
   expect blames_from_rim(question) == []
@@ -131,7 +132,7 @@ test "a drop between two ways down to one stream gives way to a fair one on the 
     (Progress { seed: 1005 }, Point(461, 337)),
   )
 
-  question = deal(progress).question
+  question = question_of(deal(progress))
   expect question.drop.distance(crest) > 1.0
   expect widest_parting(question) <= 140.0
   expect is_beside(question.land, question.drop, progress.focus)
@@ -144,7 +145,7 @@ test "a drop gives way to a fair one if rain from its marker's rim would be a wr
     (Progress { seed: 135, focus: :ridge }, Point(685.15, 425.11), Point(14, 0)),
   )
 
-  question = deal(progress).question
+  question = question_of(deal(progress))
   rain = question.land.run_from(question.drop + rim) else panic("it reaches a stream")
   expect first_wrong_turn(question, rain.path) is none
   expect question.drop.distance(unfair) > 1.0 and ask(question.land, unfair) is none
@@ -156,7 +157,7 @@ test "a drop whose neighbors all take its way down is asked, and tracing the wat
   (seed, drop, stream, parting) =
     each((1000, Point(302, 457), Stream.alder, 75.0), (41, Point(1078, 252), Stream.cedar, 42.0))
 
-  question = deal(Progress { seed: u32(seed) }).question
+  question = question_of(deal(Progress { seed: u32(seed) }))
   expect question.drop.distance(drop) < 1.0 and question.stream == stream
   expect widest_parting(question).round() == parting
   verdict = judge_sketch(shaky_tracing(question)) else panic("it reaches a stream")
@@ -165,14 +166,15 @@ test "a drop whose neighbors all take its way down is asked, and tracing the wat
 
 test "the same progress deals the same map, and an answer brings a new one" {
   progress = Progress { seed: 5 }
-  expect deal(progress).question.path == deal(progress).question.path
-  expect deal(Progress { ..progress, answered: 1 }).question.drop != deal(progress).question.drop
+  expect question_of(deal(progress)).path == question_of(deal(progress)).path
+  expect question_of(deal(Progress { ..progress, answered: 1 })).drop
+    != question_of(deal(progress)).drop
 }
 
 test "when she's asked to pick, the nearest stream is sometimes right and sometimes wrong" {
   set_time_limit(2m)
   questions = List.filled_by(16, i => {
-    deal(Progress { seed: u32(i), answered: 2, focus: Landform.all[i % 4] }).question
+    question_of(deal(Progress { seed: u32(i), answered: 2, focus: Landform.all[i % 4] }))
   })
 
   nearest_is_right = questions.count(question => {
@@ -188,7 +190,7 @@ fn questions_after(misread: Landform) -> List<Question> {
     start = Progress { seed: u32(seed) }
     var progress = copy start
     progress.record(start, :misread(misread))
-    deal(progress).question
+    question_of(deal(progress))
   })
 }
 
@@ -218,7 +220,7 @@ test "a line that's blamed on a saddle is shown one that it leaves on the other 
   set_time_limit(3m)
   var shown = 0
   for seed in 0..24 {
-    question = sample_round(seed).question
+    question = question_of(sample_round(seed))
     for bearing in 0..72 {
       direction = heading(tau * F64(bearing) / 72.0)
       line = [question.drop] + steps_between(question.drop, question.drop + direction * 300.0, 5.0)
@@ -234,4 +236,31 @@ test "a line that's blamed on a saddle is shown one that it leaves on the other 
   }
 
   expect shown > 100
+}
+
+test "every fifth map has a culvert, even where a pick was due, and the other thirds are picks" {
+  set_time_limit(2m)
+  answered = each(2, 4, 9, 11, 14)
+  round = deal(Progress { seed: 3, answered })
+  expect (round.puzzle is :culvert(_)) == (answered is 4 | 9 | 14)
+  expect (round.task == :pick) == (answered is 2 | 11)
+}
+
+test "every landform gets a culvert, whose divide passes when it's traced with a shaky pen" {
+  set_time_limit(3m)
+  seed = each(0..24)
+  (skill, focus) = (Skill { trouble: seed % 3 }, Landform.all[seed % 4])
+  start = Progress { seed: u32(seed), answered: 4 + seed % 5 * 5, focus }
+  culvert =
+    culvert_of(deal(Progress { ..start, hill: skill, valley: skill, ridge: skill, saddle: skill }))
+  (land, divide) = (culvert.land(), culvert.divide)
+  expect land.stream_at(culvert.place()) == culvert.site.stream
+  landmarks = if focus == :hill { land.summits } else { land.saddles.map(saddle => saddle.place) }
+  expect focus is :ridge | :valley or landmarks.any(place => place.distance_to_any(divide) <= 30.0)
+
+  shaky = List.filled_by(divide.size, i => divide[i] + heading(F64(i) / 3.0) * 6.0)
+  for corners in [divide, divide.reversed(), shaky, shaky.reversed()] {
+    appraisal = judge_outline(outline_through(culvert, corners)) else panic("it closes")
+    expect appraisal.slip is none
+  }
 }

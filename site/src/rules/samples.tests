@@ -5,7 +5,8 @@ import ./geometry { Point, steps_between }
 import ./ground { Ground }
 import ./land { Land }
 import ./progress { Progress }
-import ./round { deal }
+import ./question { Question }
+import ./round { Round, deal }
 import ./sketch { Sketch }
 
 // A divide runs from north to south along x = 500, with `crest` giving its height above the
@@ -38,8 +39,18 @@ pub fn line_through(corners: [Point]) -> List<Point> {
   line
 }
 
+pub fn question_of(round: Round) -> Question {
+  :drop(question) = round.puzzle else panic("the map has a drop")
+  question
+}
+
+pub fn culvert_of(round: Round) -> Culvert {
+  :culvert(culvert) = round.puzzle else panic("the map has a culvert")
+  culvert
+}
+
 // The ground of seed 3's first map, on which Alder Brook has a fair culvert at (606, 861).
-pub fn first_land() -> Land { deal(Progress { seed: 3 }).question.land }
+pub fn first_land() -> Land { question_of(deal(Progress { seed: 3 })).land }
 
 pub fn alder_culvert() -> Culvert {
   land = first_land()

@@ -2,7 +2,7 @@ import ./landforms { Landform }
 import ./progress { Progress, Skill }
 import ./round { deal }
 import ./runoff { path_from }
-import ./samples { roof }
+import ./samples { question_of, roof }
 
 test "each side of a divide is one stream's catchment, and no drop is lost" {
   catchments = catchments_of(roof())
@@ -27,7 +27,7 @@ fn stalls_on(land: Land) -> List<Point> {
 }
 
 test "rain that meets a dimple in a valley's floor isn't shown as running off the map" {
-  expect stalls_on(deal(Progress { seed: 49, answered: 2, focus: :valley }).question.land) == []
+  expect stalls_on(question_of(deal(Progress { seed: 49, answered: 2, focus: :valley })).land) == []
 }
 
 test "on any map, gray rain leaves the map, and other rain ends in its own stream" {
@@ -44,7 +44,7 @@ test "on any map, gray rain leaves the map, and other rain ends in its own strea
     saddle: skill,
   }
 
-  land = deal(progress).question.land
+  land = question_of(deal(progress)).land
   expect stalls_on(land) == []
   for catchment in catchments_of(land) {
     expect catchment.trickles.all(
@@ -63,7 +63,7 @@ fn end_of_paths(land: Land, drop: Point) -> Point {
 
 test "a trickle ends where the model path does, once that has spilled out of its dimples" {
   set_time_limit(2m)
-  land = deal(Progress { seed: each(3, 49), answered: 2, focus: :valley }).question.land
+  land = question_of(deal(Progress { seed: each(3, 49), answered: 2, focus: :valley })).land
   for drop in drops_over(land.ground.corner()) {
     expect trickle_from(land, drop).1.last() == end_of_paths(land, drop)
   }

@@ -1,4 +1,5 @@
 // The outcome of an attempt, whether it was drawn, picked or outlined.
+import ./culvert { Culvert }
 import ./detour { easiest_way, leads_to }
 import ./geometry { Point }
 import ./judge { WrongTurn, first_wrong_turn }
@@ -80,4 +81,43 @@ pub fn judge_outline(sketch: Sketch) -> Appraisal? {
   :culvert(asked) = sketch.puzzle else return none
   if not sketch.is_finished { return none }
   Appraisal { line: sketch.shown(), slip: first_slip(asked.land(), asked.divide, sketch.line) }
+}
+
+// A verdict of either kind, together with what was asked.
+pub type Answer = drop(Question, Verdict) | culvert(Culvert, Appraisal)
+
+pub fn answer_drawn(sketch: Sketch) -> Answer? {
+  claim (result is not none) == sketch.is_finished
+
+  match sketch.puzzle {
+    :drop(question) => :drop(question, try judge_sketch(sketch))
+    :culvert(culvert) => :culvert(culvert, try judge_outline(sketch))
+  }
+}
+
+pub fn Answer.task(self) -> Task {
+  if self is :drop(_, verdict) { verdict.task } else { :draw }
+}
+
+pub fn Answer.misread(self) -> Landform? {
+  match self {
+    :drop(_, verdict) => verdict.misread()
+    :culvert(_, appraisal) => appraisal.slip?.landform
+  }
+}
+
+// Where the red ring goes, if she went wrong.
+pub fn Answer.ringed(self) -> Point? {
+  match self {
+    :drop(_, verdict) => verdict.wrong_turn.map(turn => verdict.line[turn.at])
+    :culvert(_, appraisal) => appraisal.slip.map(slip => appraisal.line[slip.at])
+  }
+}
+
+// Her line, and the one that she should have drawn.
+pub fn Answer.lines(self) -> ([Point], [Point]) {
+  match self {
+    :drop(question, verdict) => (verdict.line[..], question.path[..])
+    :culvert(culvert, appraisal) => (appraisal.line[..], culvert.divide[..])
+  }
 }

@@ -2,9 +2,10 @@
 import ./faults { Fault, climb_at_tip }
 import ./geometry { length_of }
 import ./landforms { Landform }
+import ./outline { Flaw }
 import ./progress { Progress, Skill, shading_percent }
 import ./question { Question }
-import ./verdict { Verdict }
+import ./verdict { Answer, Verdict }
 
 table fault_phrase(fault: Fault) -> Str {
   :climbs_hill    => "climbs a hillside"
@@ -26,7 +27,23 @@ pub table advice(fault: Fault) -> Str {
   :cuts_across    => "Water takes the steepest way down, which crosses every contour at a right angle."
 }
 
-pub fn headline(verdict: Verdict) -> Text {
+table flaw_phrase(flaw: Flaw) -> Str {
+  :leaves_out  => "leaves out ground that drains here"
+  :takes_in    => "takes in ground that drains elsewhere"
+  :stops_short => "doesn't go all the way round"
+}
+
+pub fn heading(answer: Answer) -> Text {
+  match answer {
+    :drop(_, verdict) => headline(verdict)
+    :culvert(_, appraisal) => {
+      slip = appraisal.slip else return "That's the ground that drains here"
+      "Your outline {flaw_phrase(slip.flaw)}"
+    }
+  }
+}
+
+fn headline(verdict: Verdict) -> Text {
   turn = verdict.wrong_turn else return "That's where the water runs"
   match verdict.task {
     :draw => "Your line {fault_phrase(turn.fault)}"

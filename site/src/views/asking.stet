@@ -3,9 +3,21 @@ import icons { Icon }
 import ../drill
 
 pub view Asking() {
+  match drill.round.puzzle {
+    :drop(_) => <AskingOfDrop/>
+    :culvert(_) => {
+      <h2>"What ground drains to this culvert?"</h2>
+      <OutlineStatus/>
+      <DrawingControls/>
+    }
+  }
+}
+
+view AskingOfDrop() {
   match drill.answering_by {
     :draw => {
       <h2>"Where does this raindrop run?"</h2>
+      <PathStatus/>
       <DrawingControls/>
     }
     :pick => {
@@ -33,7 +45,7 @@ view StreamChoices() {
     </p>
   }
   <div class="choices">
-    for course in drill.round.question.land.courses {
+    for course in drill.round.puzzle.land().courses {
       <button aria-label={course.stream.title} on.click={drill.pick(course.stream)}>
         <span class="letter">{course.stream.letter}</span>
         {course.stream.title}
@@ -42,7 +54,7 @@ view StreamChoices() {
   </div>
 }
 
-view DrawingControls() {
+view PathStatus() {
   <p role="status">
     if drill.sketch.reached() is some(stream) {
       "Your line reaches {stream.title}. Let it rain, and see whether the water agrees."
@@ -52,12 +64,24 @@ view DrawingControls() {
       "Keep going until your line touches a stream. You can drag, or press point by point."
     }
   </p>
+}
+
+view OutlineStatus() {
+  <p role="status">
+    if drill.sketch.is_finished {
+      "Your outline is closed. Let it rain, and see whether the water agrees."
+    } else if drill.sketch.is_blank() {
+      "Drag from the culvert, either way round the ground that drains to it. Keep to the divide, "
+      "along the tops of the ridges."
+    } else {
+      "Keep going all the way round, and back to the culvert. You can drag, or press point by point."
+    }
+  </p>
+}
+
+view DrawingControls() {
   <div class="row">
-    <button
-      class="primary"
-      disabled={drill.sketch.reached() is none}
-      on.click={drill.submit_line()}
-    >
+    <button class="primary" disabled={not drill.sketch.is_finished} on.click={drill.submit_line()}>
       <Icon name={icons.cloud_rain}/>"Let it rain"
     </button>
     <button class="ghost" disabled={drill.sketch.is_blank()} on.click={drill.undo()}>"Undo"</button>

@@ -1,5 +1,5 @@
 import test_tabs { css }
-import ../helpers { drag_through, drawn, map, novice, open_drill, trace_water }
+import ../helpers { along_divide, drag_through, drawn, fifth_map, map, novice, open_culvert, open_drill, pen_tip, trace_water }
 import ../rules/progress { Progress }
 
 with test_tabs
@@ -53,4 +53,34 @@ test "a wrong stream is marked wrong whether it's picked on the map or by its ke
 
   expect tab.texts(css(".task h2")) == ["It doesn't reach {wrong.stream.title}"]
   expect tab.texts(css(".score")) == ["0 of 3 right"]
+}
+
+test "the fifteenth map has a culvert and no way to pick, and a reload brings back the same one" {
+  set_time_limit(2m)
+  (tab, culvert) = open_culvert(Progress { ..novice, answered: 14, focus: :saddle })
+  expect tab.texts(css(".task h2")) == ["What ground drains to this culvert?"]
+  expect tab.count(css(".drop, .switch-task, .choices, .target")) == 0
+  tab.focus(map())
+  tab.press("a")
+  expect tab.texts(css(".score")) == ["0 of 14 right"]
+  tab.reload()
+  expect tab.count(css(".culvert")) == 1 and pen_tip(tab).distance(culvert.place()) < 0.1
+}
+
+test "an outline is ready only once it has closed, and Undo and Clear open it again" {
+  set_time_limit(2m)
+  (tab, culvert) = open_culvert(fifth_map)
+  (start, corners) = (culvert.place(), along_divide(culvert))
+  drag_through(tab, [start, corners[1], start])
+  expect tab.is_disabled("Let it rain") and tab.is_enabled("Clear")
+  tab.click("Clear")
+
+  drag_through(tab, corners[..corners.size - 3])
+  expect tab.is_disabled("Let it rain")
+  open = drawn(tab, ".pen-line")
+  drag_through(tab, [start.toward(pen_tip(tab), 40.0 / start.distance(pen_tip(tab)))])
+  expect tab.is_enabled("Let it rain") and tab.has_text(css(".task"), "Your outline is closed")
+  expect pen_tip(tab).distance(start) < 0.1
+  tab.click("Undo")
+  expect tab.is_disabled("Let it rain") and drawn(tab, ".pen-line") == open
 }

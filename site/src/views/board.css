@@ -42,6 +42,9 @@
 /* It shrinks after the answer, so as not to hide a wrong turn that's close to it. */
 .drop.fallen path { scale: calc(0.6 * var(--boost)) }
 
+.wall { fill: white; scale: var(--boost) }
+.wall rect { fill: var(--ink); stroke: white; stroke-width: 3 }
+
 .ripple { fill: none; stroke: var(--runoff); stroke-width: 3 }
 
 @media (prefers-reduced-motion: no-preference) {

@@ -12,7 +12,7 @@ import ./shading { Shading }
 import ./svg
 import ./topo { Topo }
 
-// The drop's marker grows with the map, so this much of the map counts as the drop at any size.
+// The marker grows with the map, so this much of the map counts as the marker at any size.
 const marker_reach = 30.0
 
 // The ground around the end of the line on which a press picks that end up.
@@ -52,7 +52,7 @@ fn nudge(event: KeyEvent) {
 pub view Board() {
   <div class="board">
     if drill.lens == :model and drill.verdict is some(verdict) {
-      <Model question={drill.round.question} verdict={verdict}/>
+      <Model land={drill.round.puzzle.land()} answer={verdict}/>
     } else {
       <FlatMap key={drill.rounds_started}/>
     }
@@ -60,7 +60,7 @@ pub view Board() {
 }
 
 view FlatMap() {
-  live question = drill.round.question
+  live puzzle = drill.round.puzzle
 
   // All the shading comes back with the answer, to show her the ground that she was reading.
   live shading = if drill.verdict is none { drill.round.shading() } else { 100 }
@@ -83,7 +83,7 @@ view FlatMap() {
   }
 
   // Lifting while the line waits is a tap, which is its next point unless it only picked up the
-  // drop.
+  // marker.
   fn lift(event: PointerEvent) {
     if @grip is some(grip) and grip.pointer == event.id and grip.waits_within is some(reach) {
       is_on_drop = drill.sketch.is_blank() and reach.covers(place_of(event))
@@ -107,10 +107,10 @@ view FlatMap() {
     style.scale={if drill.close_up is none { 1.0 } else { zoom.magnification }}
     style.translate="{slide.x}% {slide.y}%"
   >
-    <Shading ground={@question.land.ground} percent={@shading}/>
-    <Topo question={@question}>
+    <Shading ground={@puzzle.land().ground} percent={@shading}/>
+    <Topo land={@puzzle.land()} kept_clear={@puzzle.start()}>
       <svg class="overlay" viewBox="0 0 {map_size.x} {map_size.y}" aria-hidden="true">
-        if drill.lens == :storm { <Rainfall land={@question.land}/> }
+        if drill.lens == :storm { <Rainfall land={@puzzle.land()}/> }
       </svg>
     </Topo>
     <svg
@@ -127,24 +127,22 @@ view FlatMap() {
       on.keydown={if drill.is_drawing { nudge(event) }}
     >
       if drill.is_drawing { <PenLine/> }
-      if drill.is_picking { <StreamTargets land={@question.land}/> }
-      if drill.verdict is some(verdict) { <OutcomeLines question={@question} verdict={verdict}/> }
-      <Raindrop place={@question.drop}/>
+      if drill.is_picking { <StreamTargets land={@puzzle.land()}/> }
+      if drill.verdict is some(verdict) { <OutcomeLines answer={verdict}/> }
+      match @puzzle {
+        :drop(question) => <Raindrop place={question.drop}/>
+        :culvert(culvert) => <CulvertMark place={culvert.place()}/>
+      }
     </svg>
   </div>
 }
 
 view PenLine() {
-  tip = drill.sketch.tip()
+  line = drill.sketch.shown()
+  tip = line[line.size - 1]
 
-  <polyline class="pen-line" points={svg.points(drill.sketch.line)}/>
-  <circle
-    class="pen-tip"
-    class.arrived={drill.sketch.reached() is not none}
-    cx={tip.x}
-    cy={tip.y}
-    r="10"
-  />
+  <polyline class="pen-line" points={svg.points(line)}/>
+  <circle class="pen-tip" class.arrived={drill.sketch.is_finished} cx={tip.x} cy={tip.y} r="10"/>
 }
 
 // A stream can be picked on the map, as well as by its button.
@@ -163,5 +161,16 @@ view Raindrop(place: Point) {
   <g class="drop" class.fallen={drill.verdict is not none} transform={svg.moved_to(place)}>
     if drill.verdict is none { <circle class="ripple" r="26"/> }
     <path d="M0,-25C6,-14 14,-8 14,1A14,14 0 0 1 -14,1C-14,-8 -6,-14 0,-25Z"/>
+  </g>
+}
+
+// A pipe, seen end on in its wall.
+view CulvertMark(place: Point) {
+  <g class="culvert" transform={svg.moved_to(place)}>
+    if drill.verdict is none { <circle class="ripple" r="26"/> }
+    <g class="wall">
+      <rect x="-13" y="-13" width="26" height="26" rx="6"/>
+      <circle r="6"/>
+    </g>
   </g>
 }

@@ -3,18 +3,18 @@ import ../rules/camera { Camera }
 import ../rules/contours { Contour, interval }
 import ../rules/geometry { Point }
 import ../rules/ground { Ground }
-import ../rules/question { Question }
+import ../rules/land { Land }
 import ../rules/relief { tint }
 import ../rules/terrain { map_size }
-import ../rules/verdict { Verdict }
+import ../rules/verdict { Answer }
 import ./svg
 
 const rising_ms = 1400.0
 
-pub view Model(question: Question, verdict: Verdict) {
+pub view Model(land: Land, answer: Answer) {
   var turn_degrees = -20.0
   var raised = 0.0
-  live middle = (question.land.ground.lowest() + question.land.ground.highest()) / 2.0
+  live middle = (land.ground.lowest() + land.ground.highest()) / 2.0
   live camera = Camera { turn_degrees: @turn_degrees, raised: @raised, middle: @middle }
 
   task rise {
@@ -41,8 +41,8 @@ pub view Model(question: Question, verdict: Verdict) {
     on.pointerdown={event.prevent_default()}
     on.pointermove={drag(event)}
   >
-    <Layers contours={question.land.contours} camera={@camera}/>
-    <Lines question={question} verdict={verdict} camera={@camera}/>
+    <Layers contours={land.contours} camera={@camera}/>
+    <Lines land={land} answer={answer} camera={@camera}/>
   </svg>
   <label>"Turn" <input type="range" min="-180" max="180" value={edit @turn_degrees}/></label>
 }
@@ -78,21 +78,18 @@ fn draped(line: [Point], ground: Ground, camera: Camera) -> Text {
   svg.points(line.map(point => camera.project(point, ground.height_at(point))))
 }
 
-view Lines(question: Question, verdict: Verdict, camera: Camera) {
-  ground = question.land.ground
+view Lines(land: Land, answer: Answer, camera: Camera) {
+  ground = land.ground
+  (hers, model) = answer.lines()
 
-  for course in question.land.courses {
+  for course in land.courses {
     <polyline class="stream" points={draped(course.path, ground, camera)}/>
   }
-  <polyline class="hers" points={draped(verdict.line, ground, camera)}/>
-  <polyline class="casing" points={draped(question.path, ground, camera)}/>
-  <polyline class="runoff" points={draped(question.path, ground, camera)}/>
-  <circle class="start" r="12" transform="translate({draped([question.drop], ground, camera)})"/>
-  if verdict.wrong_turn is some(turn) {
-    <circle
-      class="wrong-turn"
-      r="18"
-      transform="translate({draped([verdict.line[turn.at]], ground, camera)})"
-    />
+  <polyline class="hers" points={draped(hers, ground, camera)}/>
+  <polyline class="casing" points={draped(model, ground, camera)}/>
+  <polyline class="runoff" points={draped(model, ground, camera)}/>
+  <circle class="start" r="12" transform="translate({draped(model[..1], ground, camera)})"/>
+  if answer.ringed() is some(place) {
+    <circle class="wrong-turn" r="18" transform="translate({draped([place], ground, camera)})"/>
   }
 }

@@ -5,23 +5,18 @@ import ../rules/geometry { Point }
 import ../rules/judge { WrongTurn, misread_saddle, wrong_stretch }
 import ../rules/landforms { Saddle }
 import ../rules/question { Question }
-import ../rules/verdict { Verdict }
+import ../rules/verdict { Answer, Verdict }
 import ../rules/wording
 import ./side_view { SideView }
 import ./svg
 
-pub view Outcome(question: Question, verdict: Verdict) {
-  is_right = verdict.wrong_turn is none
+pub view Outcome(answer: Answer) {
+  is_right = answer.misread() is none
 
   <h2 class={if is_right { "success" } else { "danger" }} tabindex="-1" autofocus>
-    {wording.headline(verdict)}
+    {wording.heading(answer)}
   </h2>
-  if wording.finding(question, verdict) is some(finding) {
-    <p class="finding">"{finding} The arrow points downhill."</p>
-  }
-  if verdict.wrong_turn is some(turn) { <p class="advice">{wording.advice(turn.fault)}</p> }
-  <SideView question={question} verdict={verdict}/>
-  <p class="journey">{wording.journey(question)}</p>
+  if answer is :drop(question, verdict) { <PathReport question={question} verdict={verdict}/> }
   <div class="onward">
     <button class="primary" on.click={drill.next_map()}>
       "Next map"<Icon name={icons.arrow_right}/>
@@ -30,7 +25,20 @@ pub view Outcome(question: Question, verdict: Verdict) {
   </div>
 }
 
-pub view OutcomeLines(question: Question, verdict: Verdict) {
+view PathReport(question: Question, verdict: Verdict) {
+  if wording.finding(question, verdict) is some(finding) {
+    <p class="finding">"{finding} The arrow points downhill."</p>
+  }
+  if verdict.wrong_turn is some(turn) { <p class="advice">{wording.advice(turn.fault)}</p> }
+  <SideView question={question} verdict={verdict}/>
+  <p class="journey">{wording.journey(question)}</p>
+}
+
+pub view OutcomeLines(answer: Answer) {
+  if answer is :drop(question, verdict) { <PathLines question={question} verdict={verdict}/> }
+}
+
+view PathLines(question: Question, verdict: Verdict) {
   // Her line's casing goes under the water's path, which it would otherwise hide.
   if verdict.wrong_turn is some(turn) {
     <polyline class="unjudged-casing" points={svg.points(verdict.line[turn.at..])}/>

@@ -1,6 +1,6 @@
 import json
 import test_tabs { BrowserTab, css, open_tab }
-import ../helpers { novice, open_drill, pen_tip, trace_uphill, trace_water }
+import ../helpers { along_divide, drag_through, fifth_map, novice, open_culvert, open_drill, pen_tip, trace_uphill, trace_water }
 import ../rules/progress { Progress }
 
 with test_tabs
@@ -9,7 +9,7 @@ fn shading_of(tab: BrowserTab) -> Text? { tab.attribute(css(".board .shading"), 
 
 test "a right answer earns a level, and a reload keeps that and moves on to the next map" {
   set_time_limit(2m)
-  (tab, question) = open_drill(Progress { ..novice, answered: 4, right: 1 })
+  (tab, question) = open_drill(Progress { ..novice, answered: 6, right: 1 })
   trace_water(tab, question)
   tab.click("Let it rain")
   expect tab.texts(css(".forecast")) == ["On to valleys, with 100% shading"]
@@ -20,8 +20,8 @@ test "a right answer earns a level, and a reload keeps that and moves on to the 
     "Ridges Shading 100%",
     "Saddles Shading 100%",
   ]
-  expect tab.texts(css(".score")) == ["2 of 5 right"] and tab.count(css(".earned")) == 1
-  expect tab.has_text(css(".map-bar"), "Map 6 ·")
+  expect tab.texts(css(".score")) == ["2 of 7 right"] and tab.count(css(".earned")) == 1
+  expect tab.has_text(css(".map-bar"), "Map 8 ·")
 }
 
 test "a mistake counts against the landform that she misread, and not the map's focus" {
@@ -165,4 +165,24 @@ test "a map for picking earns a level, whether she picks or draws" {
 
   expect tab.texts(css(".score")) == ["1 of 3 right"] and tab.count(css(".earned")) == 1
   expect tab.texts(css(".skills li small"))[0] == "Shading 60%"
+}
+
+test "a right outline earns a level, and counts once though it's answered in two tabs" {
+  set_time_limit(3m)
+  (tab, culvert) = open_culvert(fifth_map)
+  drag_through(tab, along_divide(culvert))
+  tab.click("Let it rain")
+  expect tab.texts(css(".task h2")) == ["That's the ground that drains here"]
+  expect tab.texts(css(".score")) == ["1 of 5 right"]
+  expect tab.texts(css(".skills li small"))[0] == "Shading 60%"
+  answered = tab.stored(:local, "progress") else panic("it's saved")
+
+  // The other tab is dealt the same map, and sleeps through that answer.
+  tab.store(:local, "progress", json.encode(fifth_map), is_heard: false)
+  other = open_tab("/")
+  other.store(:local, "progress", answered, is_heard: false)
+  drag_through(other, along_divide(culvert).reversed())
+  other.click("Let it rain")
+  expect other.texts(css(".task h2")) == ["That's the ground that drains here"]
+  expect other.texts(css(".score")) == ["1 of 5 right"] and other.count(css(".earned")) == 1
 }
