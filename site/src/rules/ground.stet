@@ -49,24 +49,28 @@ pub fn Ground.nearest_inside(self, point: Point) -> Point {
 }
 
 // Blends the four posts around the point. Beyond an edge, the ground keeps that edge's height.
-pub fn Ground.height_at(self, point: Point) -> F64 {
-  place = @nearest_inside(point) / post_spacing
-  column = place.x.floor().to_int_clamped(0, @columns - 2)
-  row = place.y.floor().to_int_clamped(0, @rows - 2)
-  eastward = place.x - F64(column)
-  north = blend(@post(column, row), @post(column + 1, row), eastward)
-  south = blend(@post(column, row + 1), @post(column + 1, row + 1), eastward)
-  blend(north, south, place.y - F64(row))
+pub fn Ground.height_at(self, point: Point) -> F64 { @height_of(point.x, point.y) }
+
+// A catchment takes millions of these, so it makes no Point for the page to collect.
+fn Ground.height_of(self, x: F64, y: F64) -> F64 {
+  across = x.clamp(0.0, F64(@columns - 1) * post_spacing) / post_spacing
+  down = y.clamp(0.0, F64(@rows - 1) * post_spacing) / post_spacing
+  column = across.floor().to_int_clamped(0, @columns - 2)
+  row = down.floor().to_int_clamped(0, @rows - 2)
+  (at, eastward) = (row * @columns + column, across - F64(column))
+  north = blend(@heights[at], @heights[at + 1], eastward)
+  south = blend(@heights[at + @columns], @heights[at + @columns + 1], eastward)
+  blend(north, south, down - F64(row))
 }
 
 pub fn blend(from: F64, to: F64, share: F64) -> F64 { from + (to - from) * share }
 
 // Points straight downhill, and its length is the meters lost for each meter traveled.
 pub fn Ground.fall_at(self, point: Point) -> Point {
-  (east, south) = (Point(post_spacing / 2.0, 0), Point(0, post_spacing / 2.0))
-  eastward = @height_at(point - east) - @height_at(point + east)
-  southward = @height_at(point - south) - @height_at(point + south)
-  Point(eastward, southward) / post_spacing
+  (x, y, half) = (point.x, point.y, post_spacing / 2.0)
+  eastward = @height_of(x - half, y) - @height_of(x + half, y)
+  southward = @height_of(x, y - half) - @height_of(x, y + half)
+  Point { x: eastward / post_spacing, y: southward / post_spacing }
 }
 
 // Averages each post with those near it, which rounds off sharp crests and valley floors.

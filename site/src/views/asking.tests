@@ -1,5 +1,8 @@
 import test_tabs { css }
-import ../helpers { along_divide, drag_through, drawn, fifth_map, map, novice, open_culvert, open_drill, pen_tip, trace_water }
+import ../helpers {
+  along_divide, drag_through, drawn, fifth_map, map, novice, open_culvert, open_drill, pen_tip,
+  trace_water,
+}
 import ../rules/progress { Progress }
 
 with test_tabs

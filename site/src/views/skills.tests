@@ -1,6 +1,9 @@
 import json
 import test_tabs { BrowserTab, css, open_tab }
-import ../helpers { along_divide, drag_through, fifth_map, novice, open_culvert, open_drill, pen_tip, trace_uphill, trace_water }
+import ../helpers {
+  along_divide, drag_through, fifth_map, novice, open_culvert, open_drill, pen_tip, trace_uphill,
+  trace_water,
+}
 import ../rules/progress { Progress }
 
 with test_tabs
