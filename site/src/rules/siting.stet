@@ -37,12 +37,22 @@ pub fn place_culvert(edit rng: Rng, land: Land, focus: Landform) -> Culvert? {
 }
 
 fn likely_sites(land: Land, focus: Landform) -> List<Site> {
-  samples = samples_of(land)
+  samples = samples_of(
+    land,
+    (column, row) => column % posts_per_sample == 0 and row % posts_per_sample == 0,
+  )
+
+  // A thin tongue of a catchment can reach the margin between two samples, so all of that is tried.
+  margin = samples_of(
+    land,
+    (column, row) => land.ground.depth_inside(post_position(column, row)) == edge_margin,
+  )
   var sites = List<Site>()
   for course in land.courses {
     name = name_place(land.ground, course)
     for at in 2 * slack..course.path.size - slack by slack {
       site = Site { stream: course.stream, at }
+      if not gathered(margin, Site { ..site, at: at + slack }).is_empty() { break }
       is_in_view = course.path[at].distance(name) > name_room
       if is_in_view and looks_fair(land, samples, site, focus) { sites.push(site) }
     }
@@ -51,10 +61,11 @@ fn likely_sites(land: Land, focus: Landform) -> List<Site> {
   sites
 }
 
-fn samples_of(land: Land) -> List<Sample> {
+fn samples_of(land: Land, is_wanted: fn(Int, Int) -> Bool) -> List<Sample> {
   var samples = List<Sample>()
-  for row in 0..land.ground.rows by posts_per_sample {
-    for column in 0..land.ground.columns by posts_per_sample {
+  for row in 0..land.ground.rows {
+    for column in 0..land.ground.columns {
+      if not is_wanted(column, row) { continue }
       place = post_position(column, row)
       samples.push(Sample { place, meeting: meeting_from(land, place) })
     }
@@ -73,6 +84,5 @@ fn looks_fair(land: Land, samples: [Sample], site: Site, focus: Landform) -> Boo
   below = gathered(samples, Site { ..site, at: site.at + slack })
   F64(above.size) * hectares_per_sample >= least_hectares
     and F64(below.size) <= 1.12 * F64(above.size)
-    and below.all(place => land.ground.depth_inside(place) > edge_margin + 10.0)
     and comes_near(land, above, focus, 40.0)
 }
