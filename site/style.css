@@ -10,6 +10,7 @@
   --water: #2272ae;
   --shallows: #b5d9ee;
   --runoff: #0a5fe0;
+  --divide: #7a2fa8;
   --wrong: #d1261b;
 
   --background: light-dark(#f6f2e8, #12100e);

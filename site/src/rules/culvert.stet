@@ -1,12 +1,13 @@
 // A culvert that is fair to ask about. The page can only ask a Culvert, and this file is the only
 // one that can make one.
 import ./divide { divide_of }
-import ./drainage { Drainage, Site }
+import ./drainage { Drainage, Site, site_at }
 import ./geometry { Point, is_in_range }
 import ./land { Land }
 import ./landforms { Landform }
 import ./outline { closes_at, first_slip, is_closed_at, is_good_outline }
 import ./ring { hectares_in }
+import ./storm { trickle_from }
 
 pub const least_hectares = 10.0
 pub const edge_margin = 30.0
@@ -32,6 +33,16 @@ pub type Culvert {
 
 pub fn Culvert.land(self) -> read Land { @drainage.land }
 pub fn Culvert.place(self) -> Point { @divide[0] }
+
+// The way that rain runs from a point. It goes on down its stream, to the culvert if that's below
+// it and otherwise for 60 m, so there's something to see even if it fell in the stream.
+pub fn Culvert.rain_from(self, point: Point) -> List<Point> {
+  (_, trickle) = trickle_from(@land(), point)
+  meeting = site_at(@land(), trickle[trickle.size - 1]) else return trickle
+  course = meeting.course(@land())
+  end = if @site.gathers(meeting) { @site.at } else { min(meeting.at + 12, course.size - 1) }
+  trickle + course[meeting.at..end + 1]
+}
 
 spec fn is_roomy(land: Land, divide: [Point]) -> Bool {
   hectares_in(land.ground, divide) >= 10.0

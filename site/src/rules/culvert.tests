@@ -61,3 +61,17 @@ test "a divide can't be traced if it comes back by the culvert before it has gon
   divide = line_through([culvert] + west + [culvert - Point(0, gap)] + east + [culvert])
   expect can_be_traced(trough(), divide, divide) == (gap > 50.0)
 }
+
+test "rain is followed down to the culvert, or a little way down any other water that it meets" {
+  set_time_limit(2m)
+  culvert = alder_culvert()
+  for inside in [Point(651, 829), Point(800, 700)] {
+    rain = culvert.rain_from(inside)
+    expect rain[0] == inside and rain.last() == culvert.place()
+  }
+
+  below = culvert.site.course(culvert.land())[40..53]
+  expect culvert.rain_from(below[0])[1..] == below
+  off_the_map = culvert.rain_from(Point(1500, 100))
+  expect culvert.land().ground.depth_inside(off_the_map[off_the_map.size - 1]) <= 0.0
+}

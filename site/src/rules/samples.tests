@@ -58,6 +58,12 @@ pub fn alder_culvert() -> Culvert {
   ask_culvert(Drainage(land), site, :hill) else panic("it's fair")
 }
 
+// A rough outline of that culvert's ground, which passes.
+pub const round_alder: List<Point> = [
+  Point(500, 740), Point(520, 510), Point(720, 580), Point(940, 580), Point(970, 920),
+  Point(770, 970),
+]
+
 // One stroke, straight from the culvert through the corners and back.
 pub fn outline_through(culvert: Culvert, corners: [Point]) -> Sketch {
   var sketch = Sketch(:culvert(culvert))

@@ -1,7 +1,7 @@
 import ./culvert { Culvert }
 import ./outline { Flaw }
 import ./question { ask }
-import ./samples { alder_culvert, outline_through, pass, roof }
+import ./samples { alder_culvert, outline_through, pass, roof, round_alder }
 
 test "picking the stream beyond a saddle is blamed on the saddle" {
   question = ask(pass(), Point(545, 400)) else panic("the drop is fair")
@@ -33,11 +33,6 @@ test "a line that follows a ridge and then runs down correctly counts against ri
   for corner in [Point(510, 600), Point(900, 795)] { sketch.draw_to(corner) }
   expect judge_sketch(sketch)?.misread() == :ridge
 }
-
-const round_alder: List<Point> = [
-  Point(500, 740), Point(520, 510), Point(720, 580), Point(940, 580), Point(970, 920),
-  Point(770, 970),
-]
 
 fn appraised(culvert: Culvert, corners: [Point]) -> Appraisal {
   judge_outline(outline_through(culvert, corners)) else panic("it closes")

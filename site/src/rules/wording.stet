@@ -1,11 +1,15 @@
 // What the page says about an attempt, and about her progress.
+import ./culvert { Culvert }
+import ./drainage { meeting_from }
 import ./faults { Fault, climb_at_tip }
-import ./geometry { length_of }
+import ./geometry { Point, length_of }
+import ./ground { Ground }
 import ./landforms { Landform }
-import ./outline { Flaw }
+import ./outline { Flaw, Slip }
 import ./progress { Progress, Skill, shading_percent }
 import ./question { Question }
-import ./verdict { Answer, Verdict }
+import ./ring { hectares_in }
+import ./verdict { Answer, Appraisal, Verdict }
 
 table fault_phrase(fault: Fault) -> Str {
   :climbs_hill    => "climbs a hillside"
@@ -72,6 +76,51 @@ pub fn journey(question: Question) -> Text {
   fall = ground.height_at(question.drop).round() - ground.height_at(bank).round()
   run = length_of(question.path)
   "The drop runs {run.to_fixed(0)} m to {question.stream.title}, and falls {fall.to_fixed(0)} m."
+}
+
+// Where the outline first went wrong, if it did.
+pub fn outline_finding(culvert: Culvert, appraisal: Appraisal) -> Text? {
+  slip = try appraisal.slip
+  if slip.flaw == :stops_short {
+    return "It closed at the red ring, with ground still left out."
+  }
+
+  along = length_of(appraisal.line[..slip.at + 1])
+  rain = "Rain from there, drawn in blue, {fate_of_rain(culvert, appraisal.line[slip.at])}."
+  "Its first wrong turn is at the red ring, {along.to_fixed(0)} m along. {rain}"
+}
+
+fn fate_of_rain(culvert: Culvert, place: Point) -> Text {
+  meeting = meeting_from(culvert.land(), place) else return "runs off the map"
+  if meeting.stream != culvert.site.stream { return "runs to {meeting.stream.title}" }
+  side = if culvert.site.gathers(meeting) { "above" } else { "below" }
+  "meets {meeting.stream.title} {side} the culvert"
+}
+
+pub fn outline_advice(slip: Slip) -> Str {
+  if slip.flaw == :stops_short {
+    return "Follow the divide round the head of the stream, and come back down its other side."
+  }
+
+  divide_advice(slip.landform)
+}
+
+table divide_advice(landform: Landform) -> Str {
+  :hill   => "A divide runs over a summit, and leaves it by the ridge that keeps your stream on one side."
+  :valley => "A divide never follows a valley, so keep off the Vs that point uphill."
+  :ridge  => "Keep to the crest, through the bends that point downhill and square to each contour."
+  :saddle => "A divide crosses a saddle from one top to the other, and never turns down its sides."
+}
+
+pub fn areas(culvert: Culvert, appraisal: Appraisal) -> Text {
+  ground = culvert.land().ground
+  (hers, drained) = (hectares(ground, appraisal.line), hectares(ground, culvert.divide))
+  "Your outline encloses {hers}. The tinted catchment covers {drained}, inside its purple divide."
+}
+
+fn hectares(ground: Ground, ring: [Point]) -> Text {
+  whole = hectares_in(ground, ring).round().to_int() else panic("an area is a number")
+  whole.with_noun("hectare", "hectares")
 }
 
 pub table title(landform: Landform) -> Str {

@@ -1,7 +1,8 @@
 import ./geometry { Point }
 import ./judge { WrongTurn, first_wrong_turn, wrong_stretch }
 import ./question { ask }
-import ./samples { line_through, roof }
+import ./samples { alder_culvert, line_through, outline_through, roof, round_alder }
+import ./verdict { judge_outline }
 
 test "the figures in a verdict match the ground" {
   question = ask(roof(), Point(700, 300)) else panic("the drop is fair")
@@ -38,4 +39,43 @@ test told_and_counted {
   :crosses_saddle => ("Your line takes a saddle the wrong way", :saddle)
   :leaves_valley  => ("Your line leaves the valley floor", :valley)
   :cuts_across    => ("Your line cuts across the slope", :hill)
+}
+
+// The heading, the finding and the areas.
+fn told_of(culvert: Culvert, corners: [Point]) -> (Text, Text, Text) {
+  appraisal = judge_outline(outline_through(culvert, corners)) else panic("it closes")
+  finding = outline_finding(culvert, appraisal) else ""
+  (heading(:culvert(culvert, appraisal)), finding, areas(culvert, appraisal))
+}
+
+test "an outline is told what's wrong with it, where the rain runs from its ring, and both areas" {
+  set_time_limit(2m)
+  culvert = alder_culvert()
+  for corners in [round_alder, round_alder.reversed()] {
+    expect told_of(culvert, corners)
+      == (
+        "That's the ground that drains here",
+        "",
+        "Your outline encloses 15 hectares. The tinted catchment covers 16 hectares, inside its purple divide.",
+      )
+  }
+
+  bulging =
+    round_alder[..3] + [Point(720, 470), Point(1050, 580), Point(940, 600)] + round_alder[4..]
+  off_the_spur = round_alder[..1] + [Point(380, 740)] + round_alder[1..]
+  up_the_stream = [Point(687, 803)] + round_alder[2..]
+  (taken_in, left_out) =
+    ("takes in ground that drains elsewhere", "leaves out ground that drains here")
+  for (corners, flaw, ending) in [
+    (bulging, taken_in, "runs to Birch Creek."),
+    (bulging.reversed(), taken_in, "runs to Cedar Run."),
+    (off_the_spur, taken_in, "meets Alder Brook below the culvert."),
+    (up_the_stream, left_out, "meets Alder Brook above the culvert."),
+    (round_alder[..1].list(), "doesn't go all the way round", "with ground still left out."),
+  ] {
+    (said, finding, _) = told_of(culvert, corners)
+    expect said == "Your outline {flaw}" and finding.ends_with(ending)
+  }
+
+  expect fate_of_rain(culvert, Point(1500, 100)) == "runs off the map"
 }

@@ -6,7 +6,7 @@ import ../rules/sketch { Sketch }
 import ../rules/terrain { map_size }
 import ../rules/zoom
 import ./model { Model }
-import ./outcome { OutcomeLines }
+import ./outcome { CatchmentSheet, OutcomeLines }
 import ./rainfall { Rainfall }
 import ./shading { Shading }
 import ./svg
@@ -111,6 +111,9 @@ view FlatMap() {
     <Topo land={@puzzle.land()} kept_clear={@puzzle.start()}>
       <svg class="overlay" viewBox="0 0 {map_size.x} {map_size.y}" aria-hidden="true">
         if drill.lens == :storm { <Rainfall land={@puzzle.land()}/> }
+        if drill.verdict is some(:culvert(culvert, appraisal)) {
+          <CatchmentSheet culvert={culvert} appraisal={appraisal}/>
+        }
       </svg>
     </Topo>
     <svg

@@ -13,7 +13,11 @@ polyline { fill: none; stroke-width: calc(6px * var(--boost)) }
 .wrong-turn circle { fill: rgb(255 255 255 / 0.35) }
 .wrong-turn path { stroke: var(--runoff) }
 
-.saddle { stroke: #7a2fa8; stroke-width: calc(4px * var(--boost)); stroke-dasharray: 12 10 }
+.saddle { stroke: var(--divide); stroke-width: calc(4px * var(--boost)); stroke-dasharray: 12 10 }
+
+.tint { fill: var(--runoff); fill-opacity: 0.2 }
+.divide { stroke: var(--divide); stroke-width: calc(7px * var(--boost)) }
+.divide-casing { stroke: white; stroke-width: calc(12px * var(--boost)) }
 
 .runoff { stroke: var(--runoff); stroke-width: calc(7px * var(--boost)) }
 .runoff-casing { stroke: white; stroke-width: calc(12px * var(--boost)) }

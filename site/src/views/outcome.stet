@@ -1,11 +1,12 @@
 // The verdict, in words beside the map and in lines on it.
 import icons { Icon }
 import ../drill
+import ../rules/culvert { Culvert }
 import ../rules/geometry { Point }
 import ../rules/judge { WrongTurn, misread_saddle, wrong_stretch }
 import ../rules/landforms { Saddle }
 import ../rules/question { Question }
-import ../rules/verdict { Answer, Verdict }
+import ../rules/verdict { Answer, Appraisal, Verdict }
 import ../rules/wording
 import ./side_view { SideView }
 import ./svg
@@ -16,7 +17,10 @@ pub view Outcome(answer: Answer) {
   <h2 class={if is_right { "success" } else { "danger" }} tabindex="-1" autofocus>
     {wording.heading(answer)}
   </h2>
-  if answer is :drop(question, verdict) { <PathReport question={question} verdict={verdict}/> }
+  match answer {
+    :drop(question, verdict) => <PathReport question={question} verdict={verdict}/>
+    :culvert(culvert, appraisal) => <OutlineReport culvert={culvert} appraisal={appraisal}/>
+  }
   <div class="onward">
     <button class="primary" on.click={drill.next_map()}>
       "Next map"<Icon name={icons.arrow_right}/>
@@ -34,8 +38,19 @@ view PathReport(question: Question, verdict: Verdict) {
   <p class="journey">{wording.journey(question)}</p>
 }
 
+view OutlineReport(culvert: Culvert, appraisal: Appraisal) {
+  if wording.outline_finding(culvert, appraisal) is some(finding) {
+    <p class="finding">{finding}</p>
+  }
+  if appraisal.slip is some(slip) { <p class="advice">{wording.outline_advice(slip)}</p> }
+  <p class="areas">{wording.areas(culvert, appraisal)}</p>
+}
+
 pub view OutcomeLines(answer: Answer) {
-  if answer is :drop(question, verdict) { <PathLines question={question} verdict={verdict}/> }
+  match answer {
+    :drop(question, verdict) => <PathLines question={question} verdict={verdict}/>
+    :culvert(culvert, appraisal) => <OutlineLines culvert={culvert} appraisal={appraisal}/>
+  }
 }
 
 view PathLines(question: Question, verdict: Verdict) {
@@ -45,11 +60,15 @@ view PathLines(question: Question, verdict: Verdict) {
   } else {
     <polyline class="judged" points={svg.points(verdict.line)}/>
   }
-  <polyline class="runoff-casing" points={svg.points(question.path)} pathLength="1"/>
-  <polyline class="runoff" points={svg.points(question.path)} pathLength="1"/>
+  <Runoff path={question.path}/>
   if verdict.wrong_turn is some(turn) {
     <WrongLine question={question} line={verdict.line} turn={turn}/>
   }
+}
+
+view Runoff(path: [Point]) {
+  <polyline class="runoff-casing" points={svg.points(path)} pathLength="1"/>
+  <polyline class="runoff" points={svg.points(path)} pathLength="1"/>
 }
 
 // What follows the wrong turn is dashed, since it wasn't judged.
@@ -74,4 +93,27 @@ view SaddleMark(saddle: Saddle) {
     class="saddle"
     points={svg.points([saddle.place - along_divide, saddle.place + along_divide])}
   />
+}
+
+// This lies under the lettering, since a divide runs right over the summits' marks.
+pub view CatchmentSheet(culvert: Culvert, appraisal: Appraisal) {
+  <polygon class="tint" points={svg.points(culvert.divide)}/>
+  if appraisal.slip is some(slip) {
+    <polyline class="unjudged-casing" points={svg.points(appraisal.line[slip.at..])}/>
+  }
+  <polyline class="divide-casing" points={svg.points(culvert.divide)}/>
+  <polyline class="divide" points={svg.points(culvert.divide)}/>
+}
+
+view OutlineLines(culvert: Culvert, appraisal: Appraisal) {
+  line = appraisal.line
+
+  if appraisal.slip is some(slip) {
+    if slip.flaw != :stops_short { <Runoff path={culvert.rain_from(line[slip.at])}/> }
+    <polyline class="unjudged" points={svg.points(line[slip.at..])}/>
+    <polyline class="judged" points={svg.points(line[..slip.at + 1])}/>
+    <g class="wrong-turn" transform={svg.moved_to(line[slip.at])}><circle r="21"/></g>
+  } else {
+    <polyline class="judged" points={svg.points(line)}/>
+  }
 }

@@ -1,5 +1,8 @@
 import test_tabs { css }
-import ../helpers { drag_through, drawn, map, novice, open_drill, trace_uphill, trace_water }
+import ../helpers {
+  along_divide, drag_through, drawn, fifth_map, map, novice, open_culvert, open_drill, trace_uphill,
+  trace_water,
+}
 import ../rules/geometry { Point }
 import ../rules/progress { Progress, Skill }
 import ../rules/runoff { path_from }
@@ -125,4 +128,59 @@ test "a wrong straight line is ringed at the same place, though she first wiggle
   tab.click("Let it rain")
   expect tab.texts(css(".task h2")) == ["Your line cuts across the slope"]
   expect drawn(tab, "#map .wrong").last() == Point(550, 367.3)
+}
+
+test "the catchment, its divide and both areas show after an outline is judged, and never before" {
+  set_time_limit(2m)
+  (tab, culvert) = open_culvert(fifth_map)
+  drag_through(tab, along_divide(culvert))
+  hers = drawn(tab, ".pen-line")
+  expect tab.count(css(".tint, .divide, .areas")) == 0 and not tab.is_visible("Downpour")
+  tab.click("Let it rain")
+  for shown in [".tint", ".divide"] {
+    expect tab.attribute(css(shown), "points") == svg.points(culvert.divide)
+  }
+
+  expect drawn(tab, ".judged") == hers and tab.count(css(".wrong-turn, .runoff, .advice")) == 0
+  expect tab.has_text(
+    css(".areas"),
+    "encloses 14 hectares. The tinted catchment covers 14 hectares",
+  )
+  tab.click("Next map")
+  expect tab.count(css(".tint, .divide, .areas, .culvert")) == 0
+}
+
+test "an outline that strays is ringed in view, with the rain's way from there and advice" {
+  set_time_limit(2m)
+  (tab, culvert) = open_culvert(fifth_map)
+  tab.set_reduced_motion(true)
+  corners = along_divide(culvert)
+  half = corners.size / 2
+  drag_through(tab, corners[..half] + [culvert.place()])
+  tab.click("Zoom in")
+  tab.click("Let it rain")
+  expect tab.texts(css(".task h2")) == ["Your outline leaves out ground that drains here"]
+  expect tab.has_text(css(".finding"), "above the culvert") and tab.count(css(".advice")) == 1
+  expect tab.has_text(css(".areas"), "encloses 7 hectares. The tinted catchment covers 14 hectares")
+
+  // She turned for home at the 569 m summit.
+  expect tab.texts(css(".forecast")) == ["More hills next, with 100% shading"]
+
+  (judged, rest, rain) = (drawn(tab, ".judged"), drawn(tab, ".unjudged"), drawn(tab, ".runoff"))
+  expect judged.last() == rest[0] and rain[0] == rest[0]
+  expect 50.0 < rest[0].distance_to_any(culvert.divide) < 55.1
+  expect tab.attribute(css(".wrong-turn"), "transform") == svg.moved_to(rest[0])
+  expect rain[rain.size - 1].distance(culvert.place()) < 0.1
+  expect tab.bounding_box(css(".wrong-turn circle")).overlaps(tab.bounding_box(css(".board")))
+}
+
+test "an outline that goes out and back is ringed where it closed, and counts against ridges" {
+  set_time_limit(2m)
+  (tab, culvert) = open_culvert(fifth_map)
+  drag_through(tab, along_divide(culvert)[..4] + [culvert.place()])
+  tab.click("Let it rain")
+  expect tab.texts(css(".task h2")) == ["Your outline doesn't go all the way round"]
+  expect drawn(tab, ".unjudged")[0].distance(culvert.place()).is_near(47.5, 2.6)
+  expect tab.count(css(".wrong-turn")) == 1 and tab.count(css(".runoff")) == 0
+  expect tab.texts(css(".forecast")) == ["More ridges next, with 100% shading"]
 }
