@@ -113,11 +113,3 @@ pub fn Answer.ringed(self) -> Point? {
     :culvert(_, appraisal) => appraisal.slip.map(slip => appraisal.line[slip.at])
   }
 }
-
-// Her line, and the one that she should have drawn.
-pub fn Answer.lines(self) -> ([Point], [Point]) {
-  match self {
-    :drop(question, verdict) => (verdict.line[..], question.path[..])
-    :culvert(culvert, appraisal) => (appraisal.line[..], culvert.divide[..])
-  }
-}

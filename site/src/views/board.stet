@@ -6,7 +6,7 @@ import ../rules/sketch { Sketch }
 import ../rules/terrain { map_size }
 import ../rules/zoom
 import ./model { Model }
-import ./outcome { CatchmentSheet, OutcomeLines }
+import ./outcome { CatchmentLines, OutcomeLines, Tint }
 import ./rainfall { Rainfall }
 import ./shading { Shading }
 import ./svg
@@ -52,7 +52,7 @@ fn nudge(event: KeyEvent) {
 pub view Board() {
   <div class="board">
     if drill.lens == :model and drill.verdict is some(verdict) {
-      <Model land={drill.round.puzzle.land()} answer={verdict}/>
+      <Model puzzle={drill.round.puzzle} answer={verdict}/>
     } else {
       <FlatMap key={drill.rounds_started}/>
     }
@@ -110,9 +110,10 @@ view FlatMap() {
     <Shading ground={@puzzle.land().ground} percent={@shading}/>
     <Topo land={@puzzle.land()} kept_clear={@puzzle.start()}>
       <svg class="overlay" viewBox="0 0 {map_size.x} {map_size.y}" aria-hidden="true">
-        if drill.lens == :storm { <Rainfall land={@puzzle.land()}/> }
+        if drill.verdict is some(:culvert(culvert, _)) { <Tint culvert={culvert}/> }
+        if drill.lens == :storm { <Rainfall puzzle={@puzzle}/> }
         if drill.verdict is some(:culvert(culvert, appraisal)) {
-          <CatchmentSheet culvert={culvert} appraisal={appraisal}/>
+          <CatchmentLines culvert={culvert} appraisal={appraisal}/>
         }
       </svg>
     </Topo>

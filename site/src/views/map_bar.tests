@@ -1,6 +1,10 @@
-import test_tabs { css, wait }
-import ../helpers { drag_through, drawn, novice, open_drill, parse_points, trace_water }
+import test_tabs { BrowserTab, css, wait }
+import ../helpers {
+  along_divide, drag_through, drawn, fifth_map, novice, open_culvert, open_drill, parse_points,
+  trace_water,
+}
 import ../rules/geometry { Point }
+import ../rules/ring { encloses }
 
 with test_tabs
 
@@ -67,5 +71,39 @@ test "the downpour runs over the contours, but under the names and heights" {
   for lettering in [".name", ".height", ".summit"] {
     over_the_rain = tab.count(css("svg:has(.trickles) ~ svg {lettering}"))
     expect over_the_rain > 0 and over_the_rain == tab.count(css(lettering))
+  }
+}
+
+fn starts_of(tab: BrowserTab, trickles: Str) -> List<Point> {
+  strokes = tab.attribute(css(".trickles.{trickles}"), "d") else panic("it's a path")
+  strokes[1..].split('M').list().map(stroke => parse_points(stroke)[0])
+}
+
+test "on a culvert's map, the downpour has a color for the catchment, and the model has both lines" {
+  set_time_limit(2m)
+  (tab, culvert) = open_culvert(fifth_map)
+  tab.set_reduced_motion(true)
+  drag_through(tab, along_divide(culvert))
+  hers = drawn(tab, ".pen-line")
+  tab.click("Let it rain")
+  tab.click("Downpour")
+  expect tab.has_text(css(".map-bar"), "orange drains to the culvert")
+
+  // The divide runs between two posts, so it can be out by 7 m.
+  (drained, others) = (starts_of(tab, "drained"), starts_of(tab, culvert.site.stream.name))
+  expect drained.size > 50 and others.size > 50
+  for start in drained + others {
+    expect encloses(culvert.divide, start) == drained.has(start)
+      or start.distance_to_any(culvert.divide) < 7.1
+  }
+
+  tab.click("3D model")
+  tab.type("Turn", "0")
+  for (shown, line) in [(".model .divide", culvert.divide), (".model .hers", hers)] {
+    draped = drawn(tab, shown)
+    expect draped.size == line.size
+    for i, point in line {
+      expect draped[i].x.is_near(800.0 + (point.x - 800.0) * 0.73, 0.1)
+    }
   }
 }

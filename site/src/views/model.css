@@ -14,6 +14,7 @@ polyline { fill: none; stroke-width: calc(6px * var(--boost)) }
 .hers { stroke: var(--ink); stroke-width: calc(4px * var(--boost)) }
 .casing { stroke: white; stroke-width: calc(11px * var(--boost)) }
 .runoff { stroke: var(--runoff) }
+.divide { stroke: var(--divide) }
 .start { fill: var(--runoff); stroke: white; stroke-width: 4 }
 .wrong-turn { fill: none; stroke: var(--wrong); stroke-width: calc(5px * var(--boost)) }
 

@@ -3,7 +3,7 @@ import ../rules/camera { Camera }
 import ../rules/contours { Contour, interval }
 import ../rules/geometry { Point }
 import ../rules/ground { Ground }
-import ../rules/land { Land }
+import ../rules/puzzle { Puzzle }
 import ../rules/relief { tint }
 import ../rules/terrain { map_size }
 import ../rules/verdict { Answer }
@@ -11,10 +11,10 @@ import ./svg
 
 const rising_ms = 1400.0
 
-pub view Model(land: Land, answer: Answer) {
+pub view Model(puzzle: Puzzle, answer: Answer) {
   var turn_degrees = -20.0
   var raised = 0.0
-  live middle = (land.ground.lowest() + land.ground.highest()) / 2.0
+  live middle = (puzzle.land().ground.lowest() + puzzle.land().ground.highest()) / 2.0
   live camera = Camera { turn_degrees: @turn_degrees, raised: @raised, middle: @middle }
 
   task rise {
@@ -41,8 +41,8 @@ pub view Model(land: Land, answer: Answer) {
     on.pointerdown={event.prevent_default()}
     on.pointermove={drag(event)}
   >
-    <Layers contours={land.contours} camera={@camera}/>
-    <Lines land={land} answer={answer} camera={@camera}/>
+    <Layers contours={puzzle.land().contours} camera={@camera}/>
+    <Lines puzzle={puzzle} answer={answer} camera={@camera}/>
   </svg>
   <label>"Turn" <input type="range" min="-180" max="180" value={edit @turn_degrees}/></label>
 }
@@ -78,17 +78,26 @@ fn draped(line: [Point], ground: Ground, camera: Camera) -> Text {
   svg.points(line.map(point => camera.project(point, ground.height_at(point))))
 }
 
-view Lines(land: Land, answer: Answer, camera: Camera) {
-  ground = land.ground
-  (hers, model) = answer.lines()
+view Lines(puzzle: Puzzle, answer: Answer, camera: Camera) {
+  ground = puzzle.land().ground
 
-  for course in land.courses {
+  for course in puzzle.land().courses {
     <polyline class="stream" points={draped(course.path, ground, camera)}/>
   }
-  <polyline class="hers" points={draped(hers, ground, camera)}/>
-  <polyline class="casing" points={draped(model, ground, camera)}/>
-  <polyline class="runoff" points={draped(model, ground, camera)}/>
-  <circle class="start" r="12" transform="translate({draped(model[..1], ground, camera)})"/>
+  match answer {
+    :drop(question, verdict) => {
+      <polyline class="hers" points={draped(verdict.line, ground, camera)}/>
+      <polyline class="casing" points={draped(question.path, ground, camera)}/>
+      <polyline class="runoff" points={draped(question.path, ground, camera)}/>
+    }
+    // A good outline lies along the divide, so it's drawn on top, or it would be hidden.
+    :culvert(culvert, appraisal) => {
+      <polyline class="casing" points={draped(culvert.divide, ground, camera)}/>
+      <polyline class="divide" points={draped(culvert.divide, ground, camera)}/>
+      <polyline class="hers" points={draped(appraisal.line, ground, camera)}/>
+    }
+  }
+  <circle class="start" r="12" transform="translate({draped([puzzle.start()], ground, camera)})"/>
   if answer.ringed() is some(place) {
     <circle class="wrong-turn" r="18" transform="translate({draped([place], ground, camera)})"/>
   }

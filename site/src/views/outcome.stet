@@ -49,7 +49,7 @@ view OutlineReport(culvert: Culvert, appraisal: Appraisal) {
 pub view OutcomeLines(answer: Answer) {
   match answer {
     :drop(question, verdict) => <PathLines question={question} verdict={verdict}/>
-    :culvert(culvert, appraisal) => <OutlineLines culvert={culvert} appraisal={appraisal}/>
+    :culvert(_, appraisal) => <OutlineLines appraisal={appraisal}/>
   }
 }
 
@@ -95,21 +95,26 @@ view SaddleMark(saddle: Saddle) {
   />
 }
 
-// This lies under the lettering, since a divide runs right over the summits' marks.
-pub view CatchmentSheet(culvert: Culvert, appraisal: Appraisal) {
+pub view Tint(culvert: Culvert) {
   <polygon class="tint" points={svg.points(culvert.divide)}/>
+}
+
+// These lie under the lettering, since a divide runs right over the summits' marks.
+pub view CatchmentLines(culvert: Culvert, appraisal: Appraisal) {
   if appraisal.slip is some(slip) {
     <polyline class="unjudged-casing" points={svg.points(appraisal.line[slip.at..])}/>
   }
   <polyline class="divide-casing" points={svg.points(culvert.divide)}/>
   <polyline class="divide" points={svg.points(culvert.divide)}/>
+  if appraisal.slip is some(slip) and slip.flaw != :stops_short {
+    <Runoff path={culvert.rain_from(appraisal.line[slip.at])}/>
+  }
 }
 
-view OutlineLines(culvert: Culvert, appraisal: Appraisal) {
+view OutlineLines(appraisal: Appraisal) {
   line = appraisal.line
 
   if appraisal.slip is some(slip) {
-    if slip.flaw != :stops_short { <Runoff path={culvert.rain_from(line[slip.at])}/> }
     <polyline class="unjudged" points={svg.points(line[slip.at..])}/>
     <polyline class="judged" points={svg.points(line[..slip.at + 1])}/>
     <g class="wrong-turn" transform={svg.moved_to(line[slip.at])}><circle r="21"/></g>

@@ -3,6 +3,7 @@
 .birch { stroke: #7a3cc0 }
 .cedar { stroke: #c2307a }
 .dipper { stroke: #3d7a12 }
+.drained { stroke: #f05a00; stroke-opacity: 1 }
 .lost { stroke: #777; stroke-opacity: 0.45 }
 
 /* A dash starts again with each trickle, so one long dash makes them all run at once. */
