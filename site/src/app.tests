@@ -10,12 +10,13 @@ test "a first visit shows contours, streams and a drop" {
   expect tab.count(css(".drop")) == 1
 }
 
-test "the field guide describes each landform, and reading it doesn't disturb her line" {
+test "the field guide describes each landform and a divide, and reading it doesn't disturb her line" {
   set_time_limit(2m)
   (tab, question) = open_drill(novice)
   trace_water(tab, question)
   tab.click("Field guide")
-  expect tab.texts(css("dialog h3")) == ["Hills", "Valleys", "Ridges", "Saddles"]
+  expect tab.texts(css("dialog h3"))
+    == ["Hills", "Valleys", "Ridges", "Saddles", "Finding a divide"]
   tab.press("escape")
   expect tab.count(css("dialog")) == 0 and tab.is_enabled("Let it rain")
 }

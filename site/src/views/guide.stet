@@ -29,6 +29,17 @@ pub view Guide(on.close) {
           </div>
         }
       </div>
+      <div>
+        <h3>"Finding a divide"</h3>
+        <p>
+          "The ground that drains to a culvert is its catchment, and the edge of that is its divide. "
+          "Start at the culvert and climb away from the stream, square to each contour, until you're "
+          "on a ridge. Follow the crest over each summit, and through each saddle from one top to the "
+          "next, round the head of the stream and down to the culvert again. A divide never follows a "
+          "valley. If you're unsure of a spot, ask where its rain runs: it's inside only if that meets "
+          "the stream at or above the culvert."
+        </p>
+      </div>
       <p class="muted">
         "Only your first wrong turn counts, and the next map has more of the landform where you made "
         "it. Each right answer fades the shading for that map's landform, unless you picked the "

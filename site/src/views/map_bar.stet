@@ -11,7 +11,9 @@ pub view MapBar() {
       "Map {drill.round.number()} · "
       match drill.lens {
         :map => "contours every {interval} m · {map_size.x / 1000.0} km across"
-        :storm if drill.round.puzzle is :culvert(_) => "orange drains to the culvert, and gray off the map"
+        :storm
+          if drill.round.puzzle
+            is :culvert(_) => "orange drains to the culvert, and gray off the map"
         :storm => "each color feeds one stream, and gray runs off the map"
         :model => "the same contours, lifted to {exaggeration} times their height"
       }
