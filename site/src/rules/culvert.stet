@@ -29,7 +29,6 @@ pub type Culvert {
   claim @divide.size >= 1 and is_in_range(@divide[0])
   claim is_roomy(@drainage.land, @divide)
   claim passes_either_way(@drainage.land, @divide, @divide)
-  claim has_neighbors_that_pass(@drainage, @site, @divide)
 
 pub fn Culvert.land(self) -> read Land { @drainage.land }
 pub fn Culvert.place(self) -> Point { @divide[0] }
@@ -77,7 +76,7 @@ spec fn has_neighbors_that_pass(drainage: Drainage, site: Site, divide: [Point])
     and passes_either_way(drainage.land, divide, below)
 }
 
-pub spec fn passes_the_focus(land: Land, divide: [Point], focus: Landform) -> Bool {
+spec fn passes_the_focus(land: Land, divide: [Point], focus: Landform) -> Bool {
   any point in divide {
     match focus {
       :hill => any summit in land.summits { point.distance(summit) <= 30.0 }
@@ -87,12 +86,19 @@ pub spec fn passes_the_focus(land: Land, divide: [Point], focus: Landform) -> Bo
   }
 }
 
+// What's asked of a culvert beyond its type's claims, which can't hold the one on its neighbors:
+// the prover gives up on a type that reverses a list that it works out.
+pub spec fn is_well_placed(culvert: Culvert, focus: Landform) -> Bool {
+  passes_the_focus(culvert.drainage.land, culvert.divide, focus)
+    and has_neighbors_that_pass(culvert.drainage, culvert.site, culvert.divide)
+}
+
 // Returns none unless a culvert at the site is fair on a map with that focus.
 pub fn ask_culvert(drainage: Drainage, site: Site, focus: Landform) -> Culvert? {
   claim if result is some(culvert) {
     identical(culvert.drainage, drainage)
       and culvert.site == site
-      and passes_the_focus(drainage.land, culvert.divide, focus)
+      and is_well_placed(culvert, focus)
   }
 
   // A culvert is refused for no other reason.

@@ -2,7 +2,7 @@
 // that suits its focus.
 import random { Rng }
 import ./chance { somewhere }
-import ./culvert { passes_the_focus }
+import ./culvert { is_well_placed }
 import ./geometry { Point, length_of }
 import ./ground { Ground }
 import ./land { Course, Land }
@@ -40,9 +40,7 @@ pub fn deal(progress: Progress) -> Round {
   claim result.dealt_for == progress and result.shading() == progress.shading(progress.focus)
   claim (result.puzzle is :culvert(_)) == (progress.answered % 5 == 4)
   claim (result.task == :pick) == (progress.answered % 3 == 2 and result.puzzle is :drop(_))
-  claim if result.puzzle is :culvert(culvert) {
-    passes_the_focus(culvert.land(), culvert.divide, progress.focus)
-  }
+  claim if result.puzzle is :culvert(culvert) { is_well_placed(culvert, progress.focus) }
 
   claim before invent(_, recipe, _) { recipe == recipe_for(progress) }
 

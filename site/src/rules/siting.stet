@@ -2,7 +2,7 @@
 // sample of it first shows whether there's likely to be one, and where.
 import random { Rng }
 import ./culvert {
-  Culvert, ask_culvert, comes_near, edge_margin, least_hectares, passes_the_focus, slack,
+  Culvert, ask_culvert, comes_near, edge_margin, is_well_placed, least_hectares, slack,
 }
 import ./drainage { Drainage, Site, meeting_from }
 import ./geometry { Point }
@@ -22,7 +22,7 @@ data Sample { place: Point, meeting: Site? }
 
 pub fn place_culvert(edit rng: Rng, land: Land, focus: Landform) -> Culvert? {
   claim if result is some(culvert) {
-    identical(culvert.land(), land) and passes_the_focus(land, culvert.divide, focus)
+    identical(culvert.land(), land) and is_well_placed(culvert, focus)
   }
 
   var sites = likely_sites(land, focus)
