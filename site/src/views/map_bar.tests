@@ -5,6 +5,7 @@ import ../helpers {
 }
 import ../rules/geometry { Point }
 import ../rules/ring { encloses }
+import ../rules/smoothing { smoothed }
 
 with test_tabs
 
@@ -99,7 +100,7 @@ test "on a culvert's map, the downpour has a color for the catchment, and the mo
 
   tab.click("3D model")
   tab.type("Turn", "0")
-  for (shown, line) in [(".model .divide", culvert.divide), (".model .hers", hers)] {
+  for (shown, line) in [(".model .divide", smoothed(culvert.divide)), (".model .hers", hers)] {
     draped = drawn(tab, shown)
     expect draped.size == line.size
     for i, point in line {

@@ -1,10 +1,12 @@
 // The map as a stack of cut-out layers, one for each of its own contours.
 import ../rules/camera { Camera }
 import ../rules/contours { Contour, interval }
+import ../rules/culvert { Culvert }
 import ../rules/geometry { Point }
 import ../rules/ground { Ground }
 import ../rules/puzzle { Puzzle }
 import ../rules/relief { tint }
+import ../rules/smoothing { smoothed }
 import ../rules/terrain { map_size }
 import ../rules/verdict { Answer }
 import ./svg
@@ -92,8 +94,7 @@ view Lines(puzzle: Puzzle, answer: Answer, camera: Camera) {
     }
     // A good outline lies along the divide, so it's drawn on top, or it would be hidden.
     :culvert(culvert, appraisal) => {
-      <polyline class="casing" points={draped(culvert.divide, ground, camera)}/>
-      <polyline class="divide" points={draped(culvert.divide, ground, camera)}/>
+      <Divide culvert={culvert} camera={camera}/>
       <polyline class="hers" points={draped(appraisal.line, ground, camera)}/>
     }
   }
@@ -101,4 +102,14 @@ view Lines(puzzle: Puzzle, answer: Answer, camera: Camera) {
   if answer.ringed() is some(place) {
     <circle class="wrong-turn" r="18" transform="translate({draped([place], ground, camera)})"/>
   }
+}
+
+view Divide(culvert: Culvert, camera: Camera) {
+  // As a live value, this isn't smoothed again each time that the camera moves.
+  live divide = smoothed(culvert.divide)
+
+  points = draped(@divide, culvert.land().ground, camera)
+
+  <polyline class="casing" points={points}/>
+  <polyline class="divide" points={points}/>
 }

@@ -6,6 +6,7 @@ import ../rules/geometry { Point }
 import ../rules/judge { WrongTurn, misread_saddle, wrong_stretch }
 import ../rules/landforms { Saddle }
 import ../rules/question { Question }
+import ../rules/smoothing { smoothed }
 import ../rules/verdict { Answer, Appraisal, Verdict }
 import ../rules/wording
 import ./side_view { SideView }
@@ -96,16 +97,18 @@ view SaddleMark(saddle: Saddle) {
 }
 
 pub view Tint(culvert: Culvert) {
-  <polygon class="tint" points={svg.points(culvert.divide)}/>
+  <polygon class="tint" points={svg.points(smoothed(culvert.divide))}/>
 }
 
 // These lie under the lettering, since a divide runs right over the summits' marks.
 pub view CatchmentLines(culvert: Culvert, appraisal: Appraisal) {
+  divide = svg.points(smoothed(culvert.divide))
+
   if appraisal.slip is some(slip) {
     <polyline class="unjudged-casing" points={svg.points(appraisal.line[slip.at..])}/>
   }
-  <polyline class="divide-casing" points={svg.points(culvert.divide)}/>
-  <polyline class="divide" points={svg.points(culvert.divide)}/>
+  <polyline class="divide-casing" points={divide}/>
+  <polyline class="divide" points={divide}/>
   if appraisal.slip is some(slip) and slip.flaw != :stops_short {
     <Runoff path={culvert.rain_from(appraisal.line[slip.at])}/>
   }

@@ -138,7 +138,7 @@ test "the catchment, its divide and both areas show after an outline is judged, 
   expect tab.count(css(".tint, .divide, .areas")) == 0 and not tab.is_visible("Downpour")
   tab.click("Let it rain")
   for shown in [".tint", ".divide"] {
-    expect tab.attribute(css(shown), "points") == svg.points(culvert.divide)
+    expect tab.attribute(css(shown), "points") == svg.points(smoothed(culvert.divide))
   }
 
   expect drawn(tab, ".judged") == hers and tab.count(css(".wrong-turn, .runoff, .advice")) == 0
