@@ -9,7 +9,7 @@ import ./runoff { descends }
 const marker_radius = 14.0
 
 // No drop is asked within this many meters of a divide. That's twice the radius of its marker.
-const divide_margin = 30
+pub const divide_margin = 30
 
 // Rain that gets further than this from the model path has taken another way down, so it fell
 // beyond a divide, whichever stream it reaches. It's twice the most that a line may stray.

@@ -8,6 +8,7 @@ import ./landforms { Landform }
 import ./outline { Flaw, Slip }
 import ./progress { Progress, Skill, shading_percent }
 import ./question { Question }
+import ./refusal { Refusal }
 import ./ring { hectares_in }
 import ./verdict { Answer, Appraisal, Verdict }
 
@@ -76,6 +77,18 @@ pub fn journey(question: Question) -> Text {
   fall = ground.height_at(question.drop).round() - ground.height_at(bank).round()
   run = length_of(question.path)
   "The drop runs {run.to_fixed(0)} m to {question.stream.title}, and falls {fall.to_fixed(0)} m."
+}
+
+// Why no drop fell where she chose.
+pub fn refusal(reason: Refusal) -> Text {
+  match reason {
+    :in_stream(stream) => "That's in {stream.title}, so choose dry ground."
+    :runs_off => "Rain from there runs off the map before it reaches a stream."
+    :stops_in_hollow => "Rain from there stops in a hollow before it reaches a stream."
+    :near_edge => "That's too close to the edge of the map to judge."
+    :near_divide =>
+      "That's too close to a divide to judge, since the rain around it runs different ways."
+  }
 }
 
 // Where the outline first went wrong, if it did.
