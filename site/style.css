@@ -45,6 +45,7 @@ svg { stroke-linecap: round; stroke-linejoin: round }
 
 aside.stack, .task { --gap: 0.65rem }
 aside .card { padding: 0.9rem 1rem }
+.practice { align-self: start; justify-self: start }
 .task h2 { font: 700 1.45rem / 1.15 var(--font-heading); outline: none }
 
 @media (max-width: 56rem) {

@@ -3,10 +3,11 @@ import widgets/dialog
 import widgets/shortcuts
 import ./drill
 import ./keys
-import ./views/asking { Asking }
+import ./views/asking { Asking, AskingWhere }
 import ./views/board { Board }
 import ./views/guide { Guide }
 import ./views/map_bar { MapBar }
+import ./views/onward { Onward }
 import ./views/outcome { Outcome }
 import ./views/skills { Skills }
 
@@ -38,11 +39,15 @@ view Page() {
       </div>
       <aside class="stack">
         <div class="card stack task">
+          if drill.is_practice { <p class="badge warning practice">"Practice: this doesn't count"</p> }
           if drill.verdict is some(verdict) {
             <Outcome answer={verdict}/>
+          } else if drill.placing is some(placing) {
+            <AskingWhere refusal={placing.refusal}/>
           } else {
             <Asking/>
           }
+          if drill.mark is some(mark) { <Onward mark={mark}/> }
         </div>
         <Skills/>
       </aside>

@@ -2,7 +2,10 @@
 import storage
 import ./rules/geometry { Point }
 import ./rules/land { Stream }
-import ./rules/progress { Progress }
+import ./rules/progress { Mark, Progress }
+import ./rules/puzzle { Puzzle }
+import ./rules/question { ask }
+import ./rules/refusal { Refusal, why_refused }
 import ./rules/round { deal }
 import ./rules/sketch { Sketch }
 import ./rules/verdict { Answer, Task, answer_drawn, judge_pick }
@@ -14,23 +17,41 @@ var newcomer = beginner()
 
 // Once another tab has answered this map, it mustn't be answered again here.
 live saved =
-  storage.slot("progress", @newcomer, on.outside_change: if @verdict is none { start_round() })
+  storage.slot("progress", @newcomer, on.outside_change: if @mark is none { start_round() })
 
 pub live progress = @saved.value
 
 pub var round = deal(@progress)
-pub var sketch = Sketch(@round.puzzle)
+
+// What's being asked: the round's own drop or culvert, or else her latest practice drop.
+pub var puzzle = @round.puzzle
+pub var sketch = Sketch(@puzzle)
 pub var answering_by: Task = @round.task
 pub var verdict: Answer? = none
 
+// What her answer to the round's own puzzle was worth. Any answer after that one is practice.
+pub var mark: Mark? = none
+pub var is_practice = false
+
+// She's choosing where a practice drop should fall, and may have had her last choice refused.
+pub data Placing { refusal: Refusal? = none }
+
+pub var placing: Placing? = none
+
+// Practice follows the answer that counts, on the same ground.
+tested claim if @is_practice { @mark is not none }
+tested claim @puzzle.land().ground == @round.puzzle.land().ground
+
 // Her line is on the map that's showing.
-tested claim @sketch.puzzle.start() == @round.puzzle.start()
+tested claim @sketch.puzzle.start() == @puzzle.start()
 
 // A culvert's map can't be switched to picking.
-tested claim @answering_by == :draw or @round.puzzle is :drop(_)
+tested claim @answering_by == :draw or @puzzle is :drop(_)
 
-pub live is_drawing = @verdict is none and @answering_by == :draw
-pub live is_picking = @verdict is none and @answering_by == :pick
+pub live is_placing = @placing is not none
+live is_asking = @verdict is none and not @is_placing
+pub live is_drawing = @is_asking and @answering_by == :draw
+pub live is_picking = @is_asking and @answering_by == :pick
 
 // The other views would give the answer away, so they wait for the verdict.
 pub table Lens | label: Str {
@@ -46,7 +67,7 @@ pub var close_up: Point? = none
 // or the culvert.
 fn subject() -> Point {
   if @is_drawing { return @sketch.tip() }
-  @verdict?.ringed() else @round.puzzle.start()
+  @verdict?.ringed() else @puzzle.start()
 }
 
 // Only the pen may leave a close-up, which can't move during a stroke.
@@ -57,18 +78,47 @@ pub var rounds_started = 0
 
 fn start_round() {
   @round = deal(@progress)
-  @sketch = Sketch(@round.puzzle)
-  @answering_by = @round.task
+  pose(@round.puzzle, @round.task)
+  @mark = none
+  @is_practice = false
   @verdict = none
   @lens = :map
   @close_up = none
   @rounds_started += 1
 }
 
+fn pose(take asked: Puzzle, way: Task) {
+  @puzzle = asked
+  @sketch = Sketch(@puzzle)
+  @answering_by = way
+  @placing = none
+}
+
 pub fn next_map() {
-  if @verdict is none { return }
+  if @mark is none { return }
   start_round()
   Window.focus("map")
+}
+
+pub fn try_another_drop() {
+  if @verdict is none { return }
+  @is_practice = true
+  @placing = Placing {}
+  @verdict = none
+  @lens = :map
+  follow_subject()
+  Window.focus("map")
+}
+
+pub fn place_drop(place: Point) {
+  if not @is_placing { return }
+  land = @round.puzzle.land()
+  if ask(land, place) is some(question) {
+    pose(:drop(question), :draw)
+    follow_subject()
+  } else {
+    @placing = Placing { refusal: why_refused(land, place) }
+  }
 }
 
 pub fn start_over() {
@@ -107,22 +157,24 @@ pub fn undo() {
 }
 
 pub fn clear() {
-  @sketch = Sketch(@round.puzzle)
+  @sketch = Sketch(@puzzle)
   lift_pen()
 }
 
 pub fn submit_line() { settle(answer_drawn(@sketch) else return) }
 
 pub fn pick(stream: Stream) {
-  :drop(question) = @round.puzzle else return
+  :drop(question) = @puzzle else return
   settle(:drop(question, judge_pick(question, stream)))
 }
 
-// Each map takes one answer.
+// Each drop or culvert takes one answer, and only the first on a map counts.
 fn settle(take outcome: Answer) {
-  if @verdict is not none { return }
-  (dealt_for, mark) = (@round.dealt_for, @round.mark(outcome.task(), outcome.misread()))
+  if not @is_asking { return }
+  (dealt_for, worth) = (@round.dealt_for, @round.mark(outcome.task(), outcome.misread()))
   @verdict = outcome
   follow_subject()
-  @saved.change(it => it.record(dealt_for, mark))
+  if @is_practice { return }
+  @mark = worth
+  @saved.change(it => it.record(dealt_for, worth))
 }

@@ -51,6 +51,14 @@ pub fn along_water(question: Question) -> List<Point> {
 
 pub fn trace_water(tab: BrowserTab, question: Question) { drag_through(tab, along_water(question)) }
 
+// Seed 3's first map, once she has traced its water rightly.
+pub fn open_answered() -> BrowserTab {
+  (tab, question) = open_drill(novice)
+  trace_water(tab, question)
+  tab.click("Let it rain")
+  tab
+}
+
 // Drags 60 m straight uphill, and from there to the water's stream.
 pub fn trace_uphill(tab: BrowserTab, question: Question) {
   uphill = question.drop - question.land.ground.fall_at(question.drop).unit() * 60.0
@@ -73,6 +81,18 @@ pub fn parse_points(text: Str) -> List<Point> {
 pub fn drawn(tab: BrowserTab, selector: Str) -> List<Point> {
   parse_points(tab.attribute(css(selector), "points") else panic("it's a polyline"))
 }
+
+pub fn place_in(transform: Text?) -> Point {
+  inside = (transform else panic("it has a transform")).cut(')').0.strip_prefix("translate(")
+  parse_points(inside else panic("it's a translation"))[0]
+}
+
+// Where the marker that the selector matches has been put.
+pub fn marked(tab: BrowserTab, selector: Str) -> Point {
+  place_in(tab.attribute(css(selector), "transform"))
+}
+
+pub fn shading_of(tab: BrowserTab) -> Text? { tab.attribute(css(".board .shading"), "style") }
 
 pub fn pen_tip(tab: BrowserTab) -> Point {
   drawn(tab, ".pen-line").last() else panic("it has a point")

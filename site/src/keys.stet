@@ -9,16 +9,21 @@ pub type Shortcut = undo | rain | pick(Stream) | next_map
 pub live commands = available()
 
 fn available() -> List<Command<Shortcut>> {
-  if drill.verdict is not none {
-    return [Command { id: :next_map, label: "Next map", keys: "n" }]
+  var listed = if drill.is_drawing or drill.is_picking { for_answering() } else { [] }
+  if drill.mark is not none {
+    listed.push(Command { id: :next_map, label: "Next map", keys: "n" })
   }
 
+  listed
+}
+
+fn for_answering() -> List<Command<Shortcut>> {
   match drill.answering_by {
     :draw => [
       Command { id: :undo, label: "Undo", keys: "backspace" },
       Command { id: :rain, label: "Let it rain", keys: "r" },
     ]
-    :pick => drill.round.puzzle.land().courses.map(course => {
+    :pick => drill.puzzle.land().courses.map(course => {
       stream = course.stream
       Command { id: Shortcut.pick(stream), label: stream.title, keys: stream.letter.lower_ascii() }
     })

@@ -1,9 +1,11 @@
 // The question, and the controls for answering it.
 import icons { Icon }
 import ../drill
+import ../rules/refusal { Refusal }
+import ../rules/wording
 
 pub view Asking() {
-  match drill.round.puzzle {
+  match drill.puzzle {
     :drop(_) => <AskingOfDrop/>
     :culvert(_) => {
       <h2>"What ground drains to this culvert?"</h2>
@@ -11,6 +13,17 @@ pub view Asking() {
       <DrawingControls/>
     }
   }
+}
+
+pub view AskingWhere(refusal: Refusal?) {
+  <h2>"Press where the next drop should fall"</h2>
+  <p role="status" class.alert={refusal is not none}>
+    if refusal is some(reason) {
+      {wording.refusal(reason)}
+    } else {
+      "Choose dry ground, away from the divides."
+    }
+  </p>
 }
 
 view AskingOfDrop() {
@@ -38,14 +51,14 @@ view AskingOfDrop() {
 
 view StreamChoices() {
   <p>"Follow the drop downhill by eye. The nearest stream isn't always the one."</p>
-  if drill.round.is_easier_by(:pick) {
+  if drill.round.is_easier_by(:pick) and not drill.is_practice {
     <p class="alert" role="note">
       "This map is for drawing. A right pick counts as right, but earns no level and doesn't make up "
       "for a misreading. A wrong one costs as much as ever."
     </p>
   }
   <div class="choices">
-    for course in drill.round.puzzle.land().courses {
+    for course in drill.puzzle.land().courses {
       <button aria-label={course.stream.title} on.click={drill.pick(course.stream)}>
         <span class="letter">{course.stream.letter}</span>
         {course.stream.title}

@@ -29,6 +29,7 @@
 .board:has(#map:focus-visible) { outline: 3px solid var(--primary); outline-offset: 2px }
 #map { outline: none }
 #map.drawing { cursor: crosshair; touch-action: none }
+#map.placing { cursor: crosshair }
 
 .pen-line { fill: none; stroke: var(--ink); stroke-width: calc(6px * var(--boost)) }
 .pen-tip { fill: white; stroke: var(--ink); stroke-width: calc(4px * var(--boost)) }

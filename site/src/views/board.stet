@@ -52,7 +52,7 @@ fn nudge(event: KeyEvent) {
 pub view Board() {
   <div class="board">
     if drill.lens == :model and drill.verdict is some(verdict) {
-      <Model puzzle={drill.round.puzzle} answer={verdict}/>
+      <Model puzzle={drill.puzzle} answer={verdict}/>
     } else {
       <FlatMap key={drill.rounds_started}/>
     }
@@ -60,7 +60,7 @@ pub view Board() {
 }
 
 view FlatMap() {
-  live puzzle = drill.round.puzzle
+  live puzzle = drill.puzzle
 
   // All the shading comes back with the answer, to show her the ground that she was reading.
   live shading = if drill.verdict is none { drill.round.shading() } else { 100 }
@@ -68,6 +68,11 @@ view FlatMap() {
   var grip: Grip? = none
 
   fn press(event: PointerEvent) {
+    // A finger may have landed to scroll the page, so it places a drop only when it lifts.
+    if drill.is_placing and event.button == 0 and not event.touch {
+      return drill.place_drop(place_of(event))
+    }
+
     is_second_finger = @grip is some(grip) and grip.pointer != event.id
     if not drill.is_drawing or event.button != 0 or is_second_finger { return }
     @grip = Grip { pointer: event.id, waits_within: reach_for(event, drill.sketch) }
@@ -85,6 +90,7 @@ view FlatMap() {
   // Lifting while the line waits is a tap, which is its next point unless it only picked up the
   // marker.
   fn lift(event: PointerEvent) {
+    if drill.is_placing and event.touch { drill.place_drop(place_of(event)) }
     if @grip is some(grip) and grip.pointer == event.id and grip.waits_within is some(reach) {
       is_on_drop = drill.sketch.is_blank() and reach.covers(place_of(event))
       if not is_on_drop { drill.draw_to(place_of(event)) }
@@ -124,6 +130,7 @@ view FlatMap() {
       aria-label="Contour map. The arrow keys draw."
       tabindex="0"
       class.drawing={drill.is_drawing}
+      class.placing={drill.is_placing}
       on.pointerdown={press(event)}
       on.pointermove={drag(event)}
       on.pointerup={lift(event)}
@@ -133,9 +140,11 @@ view FlatMap() {
       if drill.is_drawing { <PenLine/> }
       if drill.is_picking { <StreamTargets land={@puzzle.land()}/> }
       if drill.verdict is some(verdict) { <OutcomeLines answer={verdict}/> }
-      match @puzzle {
-        :drop(question) => <Raindrop place={question.drop}/>
-        :culvert(culvert) => <CulvertMark place={culvert.place()}/>
+      if not drill.is_placing {
+        match @puzzle {
+          :drop(question) => <Raindrop place={question.drop}/>
+          :culvert(culvert) => <CulvertMark place={culvert.place()}/>
+        }
       }
     </svg>
   </div>

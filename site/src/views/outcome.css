@@ -1,8 +1,5 @@
 .advice { padding-left: 0.75rem; border-left: 3px solid var(--contour) }
 
-.onward { display: flex; align-items: center; gap: 0.75rem }
-.onward button { flex: none }
-
 polyline { fill: none; stroke-width: calc(6px * var(--boost)) }
 .judged { stroke: var(--ink) }
 .unjudged { stroke: var(--ink); stroke-dasharray: calc(16px * var(--boost)) calc(12px * var(--boost)) }

@@ -1,6 +1,4 @@
 // The verdict, in words beside the map and in lines on it.
-import icons { Icon }
-import ../drill
 import ../rules/culvert { Culvert }
 import ../rules/geometry { Point }
 import ../rules/judge { WrongTurn, misread_saddle, wrong_stretch }
@@ -22,12 +20,6 @@ pub view Outcome(answer: Answer) {
     :drop(question, verdict) => <PathReport question={question} verdict={verdict}/>
     :culvert(culvert, appraisal) => <OutlineReport culvert={culvert} appraisal={appraisal}/>
   }
-  <div class="onward">
-    <button class="primary" on.click={drill.next_map()}>
-      "Next map"<Icon name={icons.arrow_right}/>
-    </button>
-    <small class="muted forecast">{wording.forecast(drill.progress, not is_right)}</small>
-  </div>
 }
 
 view PathReport(question: Question, verdict: Verdict) {

@@ -1,14 +1,12 @@
 import json
-import test_tabs { BrowserTab, css, open_tab }
+import test_tabs { css, open_tab }
 import ../helpers {
-  along_divide, drag_through, fifth_map, novice, open_culvert, open_drill, pen_tip, trace_uphill,
-  trace_water,
+  along_divide, drag_through, fifth_map, novice, open_culvert, open_drill, pen_tip, shading_of,
+  trace_uphill, trace_water,
 }
 import ../rules/progress { Progress }
 
 with test_tabs
-
-fn shading_of(tab: BrowserTab) -> Text? { tab.attribute(css(".board .shading"), "style") }
 
 test "a right answer earns a level, and a reload keeps that and moves on to the next map" {
   set_time_limit(2m)

@@ -1,12 +1,7 @@
 import test_tabs { css }
-import ../helpers { drawn, novice, open_drill, parse_points }
+import ../helpers { drawn, novice, open_drill, parse_points, place_in }
 
 with test_tabs
-
-fn place_in(transform: Text?) -> Point {
-  inside = (transform else panic("it has a transform")).cut(')').0.strip_prefix("translate(")
-  parse_points(inside else panic("it's a translation"))[0]
-}
 
 test "the contours, numbers and names on the page are those of the ground that's judged" {
   set_time_limit(2m)

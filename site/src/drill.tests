@@ -1,0 +1,114 @@
+// Practice with a drop of her own.
+import test_tabs { BrowserTab, css }
+import ./helpers {
+  along_divide, drag_through, drawn, fifth_map, map, marked, novice, open_answered, open_culvert,
+  open_drill, pen_tip, shading_of, slide_finger_through,
+}
+
+with test_tabs
+
+const notice = "Practice: this doesn't count"
+const prompt = "Press where the next drop should fall"
+
+const slope = Point(1100, 860)
+const in_cedar_run = Point(1241, 683)
+
+fn practice_at(tab: BrowserTab, place: Point) {
+  tab.click("Try another drop")
+  drag_through(tab, [place])
+}
+
+fn saved_in(tab: BrowserTab) -> Text { tab.stored(:local, "progress") else panic("it's saved") }
+
+test "a drop of her own is placed on a clean map, and is judged as any other" {
+  set_time_limit(2m)
+  tab = open_answered()
+  before = saved_in(tab)
+  tab.click("Downpour")
+  expect not tab.is_visible(notice)
+  tab.click("Try another drop")
+  expect tab.is_visible(prompt) and tab.is_visible(notice) and shading_of(tab) == "opacity: 1;"
+  expect tab.count(css("#map :is(.drop, polyline), .trickles")) == 0
+  expect not tab.is_visible("Downpour") and not tab.is_visible("3D model")
+
+  drag_through(tab, [slope])
+  expect marked(tab, ".drop").distance(slope) < 1.0 and drawn(tab, ".pen-line").size == 1
+  expect tab.is_visible(notice) and not tab.is_visible("Downpour")
+  drag_through(tab, [slope, in_cedar_run])
+  tab.click("Let it rain")
+  expect tab.texts(css(".task h2")) == ["That's where the water runs"]
+  expect tab.texts(css(".journey")) == ["The drop runs 210 m to Cedar Run, and falls 48 m."]
+  expect tab.is_visible(notice) and tab.is_visible("Downpour") and saved_in(tab) == before
+}
+
+test "a practice line that climbs is ringed where it first did, and costs nothing" {
+  set_time_limit(2m)
+  tab = open_answered()
+  before = saved_in(tab)
+  practice_at(tab, slope)
+  drag_through(tab, [slope, Point(1054, 898), in_cedar_run])
+  tab.click("Let it rain")
+  expect tab.texts(css(".task h2")) == ["Your line climbs a hillside"]
+  expect marked(tab, ".wrong-turn").distance(Point(1086, 872)) <= 10.0
+  expect tab.texts(css(".score")) == ["1 of 1 right"] and saved_in(tab) == before
+  expect tab.texts(css(".skills li small"))[0] == "Shading 60%"
+  expect tab.texts(css(".forecast")) == ["On to valleys, with 100% shading"]
+}
+
+test "no drop falls in a stream or where it runs off the map, and a pick has no note on levels" {
+  set_time_limit(2m)
+  tab = open_answered()
+  tab.click("Try another drop")
+  for (place, why) in [
+    (Point(606, 861), "That's in Alder Brook, so choose dry ground."),
+    (Point(1500, 100), "Rain from there runs off the map before it reaches a stream."),
+  ] {
+    drag_through(tab, [place])
+    expect tab.texts(css(".task [role=status]")) == [why]
+    expect tab.count(css(".drop")) == 0 and tab.is_visible(prompt)
+  }
+
+  drag_through(tab, [Point(860, 400)])
+  tab.click("Pick the stream instead")
+  expect tab.count(css(".task .alert")) == 0
+  tab.click("Birch Creek")
+  expect tab.texts(css(".task h2")) == ["That's where the water runs"]
+  expect tab.texts(css(".journey")) == ["The drop runs 230 m to Birch Creek, and falls 37 m."]
+}
+
+test "practice on a culvert's map waits for her outline, and then leaves the culvert out" {
+  set_time_limit(2m)
+  (tab, culvert) = open_culvert(fifth_map)
+  expect marked(tab, ".culvert").distance(Point(1020, 973)) < 1.0
+  drag_through(tab, along_divide(culvert))
+  expect not tab.is_visible("Try another drop")
+  tab.click("Let it rain")
+  tab.click("Try another drop")
+  expect tab.count(css(".culvert, .tint, .divide, .judged")) == 0
+
+  drag_through(tab, [Point(500, 720)])
+  drag_through(tab, [Point(500, 720), Point(200, 880)])
+  expect culvert.land().stream_at(pen_tip(tab)) == :dipper and pen_tip(tab).x > 300.0
+  tab.click("Let it rain")
+  expect tab.has_text(css(".journey"), "The drop runs 195 m to Dipper Beck")
+  tab.click("Downpour")
+  expect tab.count(css(".trickles.cedar")) == 1 and tab.count(css(".drained, .tint, .divide")) == 0
+  expect tab.has_text(css(".map-bar"), "each color feeds one stream")
+  tab.click("3D model")
+  expect tab.count(css(".model .runoff")) == 1 and tab.count(css(".model .divide")) == 0
+}
+
+test "on a phone, a tap places a drop to draw from, though the map was dealt for picking" {
+  set_time_limit(2m)
+  (tab, question) = open_drill(Progress { ..novice, answered: 2 })
+  tab.resize(390, 800)
+  tab.click(question.stream.title)
+  expect not tab.overflows_horizontally(css("html"))
+  tab.click("Try another drop")
+  slide_finger_through(tab, [Point(1100, 200)])
+  expect tab.texts(css(".task h2")) == ["Where does this raindrop run?"]
+  expect marked(tab, ".drop").distance(Point(1100, 200)) < 5.0 and tab.is_disabled("Undo")
+  tab.click("Pick the stream instead")
+  tab.click("Alder Brook")
+  expect tab.has_text(css(".journey"), "The drop runs 195 m to Alder Brook")
+}
