@@ -33,8 +33,8 @@ pub var verdict: Answer? = none
 pub var mark: Mark? = none
 pub var is_practice = false
 
-// She's choosing where a practice drop should fall, and may have had her last choice refused.
-pub data Placing { refusal: Refusal? = none }
+// She's choosing where a practice drop should fall. The pointer is the one that the keys move.
+pub data Placing { pointer: Point, refusal: Refusal? = none }
 
 pub var placing: Placing? = none
 
@@ -63,11 +63,11 @@ pub table Lens | label: Str {
 pub var lens = Lens.map
 pub var close_up: Point? = none
 
-// The place that the page is talking about: the end of her line, her wrong turn, or else the drop
-// or the culvert.
+// The place that the page is talking about: the end of her line, her wrong turn, the pointer, or
+// else the drop or the culvert.
 fn subject() -> Point {
   if @is_drawing { return @sketch.tip() }
-  @verdict?.ringed() else @puzzle.start()
+  @verdict?.ringed() else @placing?.pointer else @puzzle.start()
 }
 
 // Only the pen may leave a close-up, which can't move during a stroke.
@@ -103,21 +103,27 @@ pub fn next_map() {
 pub fn try_another_drop() {
   if @verdict is none { return }
   @is_practice = true
-  @placing = Placing {}
+  @placing = Placing { pointer: @puzzle.start() }
   @verdict = none
   @lens = :map
   follow_subject()
   Window.focus("map")
 }
 
+pub fn move_pointer(step: Point) {
+  from = @placing?.pointer else return
+  @placing = Placing { pointer: @puzzle.land().ground.nearest_inside(from + step) }
+  follow_subject()
+}
+
 pub fn place_drop(place: Point) {
-  if not @is_placing { return }
+  pointer = @placing?.pointer else return
   land = @round.puzzle.land()
   if ask(land, place) is some(question) {
     pose(:drop(question), :draw)
     follow_subject()
   } else {
-    @placing = Placing { refusal: why_refused(land, place) }
+    @placing = Placing { pointer, refusal: why_refused(land, place) }
   }
 }
 

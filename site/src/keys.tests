@@ -1,5 +1,8 @@
 import test_tabs { css }
-import ./helpers { fifth_map, map, novice, open_culvert, open_drill, pen_tip, trace_water }
+import ./helpers {
+  along_divide, drag_through, fifth_map, map, marked, novice, open_answered, open_culvert,
+  open_drill, pen_tip, trace_water,
+}
 import ./rules/geometry { Point }
 
 with test_tabs
@@ -35,4 +38,40 @@ test "an outline can be drawn and answered by the keys, though not before it has
   expect tab.is_disabled("Let it rain")
   for key in ["down", "down", "r"] { tab.press(key) }
   expect tab.texts(css(".score")) == ["0 of 5 right"]
+}
+
+test "the arrows move a pointer from the last drop, and Enter places the next one there" {
+  set_time_limit(2m)
+  tab = open_answered()
+  tab.click("Try another drop")
+  expect tab.is_focused(map()) and not tab.is_visible(css(".crosshair"))
+  for _ in 0..10 { tab.press("right") }
+  expect tab.is_visible(css(".crosshair")) and tab.count(css(".drop")) == 0
+  tab.press("enter")
+  drop = marked(tab, ".drop")
+  expect drop.distance(Point(616, 396)) < 1.0 and tab.count(css(".crosshair")) == 0
+  tab.click("Pick the stream instead")
+  tab.press("b")
+  expect tab.has_text(css(".journey"), "The drop runs 180 m to Birch Creek")
+
+  // The keys that answer do nothing until there's a drop.
+  tab.press_in("Try another drop", "enter")
+  for key in ["b", "r", "backspace"] { tab.press(key) }
+  expect tab.is_visible(css(".crosshair")) and marked(tab, ".crosshair") == drop
+  tab.press("n")
+  expect tab.has_text(css(".map-bar"), "Map 2 ·") and tab.texts(css(".score")) == ["1 of 1 right"]
+}
+
+test "the pointer starts at a culvert, stays where it's refused, and stops at the map's edge" {
+  set_time_limit(2m)
+  (tab, culvert) = open_culvert(fifth_map)
+  drag_through(tab, along_divide(culvert))
+  tab.click("Let it rain")
+  tab.click("Try another drop")
+  tab.click("Zoom in")
+  tab.press_in(map(), "enter")
+  expect tab.texts(css(".task .alert")) == ["That's in Cedar Run, so choose dry ground."]
+  for _ in 0..25 { tab.press("down") }
+  expect marked(tab, ".crosshair").distance(Point(culvert.place().x, 1200)) < 0.1
+  expect tab.count(css(".task .alert")) == 0
 }

@@ -43,6 +43,12 @@
 /* It shrinks after the answer, so as not to hide a wrong turn that's close to it. */
 .drop.fallen path { scale: calc(0.6 * var(--boost)) }
 
+.crosshair path { stroke: var(--ink); stroke-width: 5; scale: var(--boost) }
+.crosshair .casing { stroke: white; stroke-width: 10 }
+
+/* It's only for the keys. To anyone else, it would look like the old marker. */
+#map:not(:focus-visible) .crosshair:not(.moved) { visibility: hidden }
+
 .wall { fill: white; scale: var(--boost) }
 .wall rect { fill: var(--ink); stroke: white; stroke-width: 3 }
 

@@ -45,8 +45,14 @@ fn nudge(event: KeyEvent) {
   step = arrow_step(event.key) else return
   if event.alt or event.ctrl or event.meta { return }
   event.prevent_default()
+  if drill.is_placing { return drill.move_pointer(step) }
   drill.draw_to(drill.sketch.tip() + step)
   drill.lift_pen()
+}
+
+// An Enter that's still held down from choosing "Try another drop" places nothing.
+fn place_at_pointer(event: KeyEvent) {
+  if drill.placing is some(placing) and not event.repeat { drill.place_drop(placing.pointer) }
 }
 
 pub view Board() {
@@ -106,6 +112,7 @@ view FlatMap() {
   }
 
   slide = drill.close_up.map(middle => zoom.slide_percent(middle)) else Point(0, 0)
+  use_of_keys = if drill.is_placing { "move a pointer, and Enter places the drop" } else { "draw" }
 
   <div
     class="layers"
@@ -127,7 +134,7 @@ view FlatMap() {
       id="map"
       viewBox="0 0 {map_size.x} {map_size.y}"
       role="application"
-      aria-label="Contour map. The arrow keys draw."
+      aria-label="Contour map. The arrow keys {use_of_keys}."
       tabindex="0"
       class.drawing={drill.is_drawing}
       class.placing={drill.is_placing}
@@ -135,12 +142,15 @@ view FlatMap() {
       on.pointermove={drag(event)}
       on.pointerup={lift(event)}
       on.pointercancel={release(event)}
-      on.keydown={if drill.is_drawing { nudge(event) }}
+      on.keydown={if drill.is_drawing or drill.is_placing { nudge(event) }}
+      on.keydown.enter={place_at_pointer(event)}
     >
       if drill.is_drawing { <PenLine/> }
       if drill.is_picking { <StreamTargets land={@puzzle.land()}/> }
       if drill.verdict is some(verdict) { <OutcomeLines answer={verdict}/> }
-      if not drill.is_placing {
+      if drill.placing is some(placing) {
+        <Crosshair place={placing.pointer} has_moved={placing.pointer != @puzzle.start()}/>
+      } else {
         match @puzzle {
           :drop(question) => <Raindrop place={question.drop}/>
           :culvert(culvert) => <CulvertMark place={culvert.place()}/>
@@ -174,6 +184,15 @@ view Raindrop(place: Point) {
   <g class="drop" class.fallen={drill.verdict is not none} transform={svg.moved_to(place)}>
     if drill.verdict is none { <circle class="ripple" r="26"/> }
     <path d="M0,-25C6,-14 14,-8 14,1A14,14 0 0 1 -14,1C-14,-8 -6,-14 0,-25Z"/>
+  </g>
+}
+
+view Crosshair(place: Point, has_moved: Bool) {
+  arms = "M-26,0H-8M8,0H26M0,-26V-8M0,8V26"
+
+  <g class="crosshair" class.moved={has_moved} transform={svg.moved_to(place)}>
+    <path class="casing" d={arms}/>
+    <path d={arms}/>
   </g>
 }
 

@@ -47,7 +47,10 @@ pub view Guide(on.close) {
       </p>
       <details>
         <summary>"Keyboard"</summary>
-        <p>"Tab to the map, and draw with the arrow keys. These keys also work at this step:"</p>
+        <p>
+          "Tab to the map, and draw with the arrow keys. For a practice drop, they move a pointer, and "
+          "Enter places the drop. These keys also work at this step:"
+        </p>
         <shortcuts.Sheet commands={keys.commands}/>
       </details>
     </div>
