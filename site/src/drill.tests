@@ -1,9 +1,12 @@
 // Practice with a drop of her own.
-import test_tabs { BrowserTab, css }
+import json
+import test_tabs { BrowserTab, css, open_tab }
 import ./helpers {
   along_divide, drag_through, drawn, fifth_map, map, marked, novice, open_answered, open_culvert,
-  open_drill, pen_tip, shading_of, slide_finger_through,
+  open_drill, pen_tip, shading_of, slide_finger_through, trace_uphill, trace_water,
 }
+import ./rules/progress { Skill }
+import ./rules/samples { question_of }
 
 with test_tabs
 
@@ -111,4 +114,111 @@ test "on a phone, a tap places a drop to draw from, though the map was dealt for
   tab.click("Pick the stream instead")
   tab.click("Alder Brook")
   expect tab.has_text(css(".journey"), "The drop runs 195 m to Alder Brook")
+}
+
+fn contours_in(tab: BrowserTab) -> Text? { tab.attribute(css(".contour:nth-of-type(5)"), "d") }
+
+test "wherever she leaves off practicing, the next map is the one that would have come anyway" {
+  set_time_limit(4m)
+  (stage, is_by_reload) = (each("placing", "drawing", "judged"), each(false, true))
+  tab = open_answered()
+  (before, first_contours) = (saved_in(tab), contours_in(tab))
+  match stage {
+    "placing" => tab.click("Try another drop")
+    "drawing" => {
+      practice_at(tab, slope)
+      drag_through(tab, [slope, slope.toward(in_cedar_run, 0.5)])
+    }
+    else => for stream in ["Alder Brook", "Cedar Run", "Birch Creek"] {
+      practice_at(tab, slope)
+      tab.click("Pick the stream instead")
+      tab.click(stream)
+    }
+  }
+
+  expect tab.texts(css(".forecast")) == ["On to valleys, with 100% shading"]
+  expect contours_in(tab) == first_contours and saved_in(tab) == before
+  if is_by_reload { tab.reload() } else { tab.click("Next map") }
+  earned = Progress { ..novice, answered: 1, right: 1, focus: :valley, hill: Skill { level: 1 } }
+  second = question_of(deal(earned))
+  expect marked(tab, ".drop").distance(second.drop) < 0.1 and contours_in(tab) != first_contours
+  expect tab.has_text(css(".map-bar"), "Map 2 ·") and not tab.has_text(css("main"), "Practice")
+  expect not tab.is_visible("Next map")
+  trace_water(tab, second)
+  tab.click("Let it rain")
+  expect tab.texts(css(".score")) == ["2 of 2 right"]
+}
+
+test "after a misreading, practice has the shading that was dealt, and doesn't make it good" {
+  set_time_limit(2m)
+  (tab, question) = open_drill(Progress { ..novice, hill: Skill { level: 2 } })
+  trace_uphill(tab, question)
+  tab.click("Let it rain")
+  before = saved_in(tab)
+  tab.click("3D model")
+  tab.click("Try another drop")
+  expect shading_of(tab) == "opacity: 0.3;" and tab.is_focused(map())
+  drag_through(tab, [slope])
+  expect shading_of(tab) == "opacity: 0.3;"
+  drag_through(tab, [slope, in_cedar_run])
+  tab.click("Let it rain")
+  expect tab.texts(css(".task h2")) == ["That's where the water runs"]
+  expect shading_of(tab) == "opacity: 1;" and saved_in(tab) == before
+  expect tab.texts(css(".forecast")) == ["More hills next, with 60% shading"]
+}
+
+test "practice goes on while another tab answers the next map, and doesn't undo that answer" {
+  set_time_limit(2m)
+  tab = open_answered()
+  other = open_tab("/")
+  practice_at(tab, slope)
+  other.click("Pick the stream instead")
+  other.click("Alder Brook")
+  answered = saved_in(other)
+  expect tab.has_text(css(".score"), "of 2 right") and marked(tab, ".drop").distance(slope) < 1.0
+  drag_through(tab, [slope, in_cedar_run])
+  tab.click("Let it rain")
+  expect tab.is_visible(notice) and saved_in(tab) == answered
+  tab.click("Next map")
+  expect tab.has_text(css(".map-bar"), "Map 3 ·")
+}
+
+test "a practice answer isn't saved, even if her progress is back to what the map was dealt for" {
+  set_time_limit(2m)
+  tab = open_answered()
+  practice_at(tab, slope)
+  tab.store(:local, "progress", json.encode(novice))
+  drag_through(tab, [slope, in_cedar_run])
+  tab.click("Let it rain")
+  expect tab.is_visible("That's where the water runs") and saved_in(tab) == json.encode(novice)
+}
+
+test "in the close-up, a drop falls where she presses, and a drag from there draws nothing" {
+  set_time_limit(2m)
+  (tab, place) = (open_answered(), Point(860, 400))
+  tab.set_reduced_motion(true)
+  tab.click("Zoom in")
+  tab.click("Try another drop")
+
+  // Neither a touch that turns into a scroll nor the other button places anything.
+  tab.finger_down(map(), place.x, place.y)
+  tab.cancel_touch()
+  tab.right_click(map())
+  expect tab.is_visible("Zoom out") and tab.count(css(".drop, .task .alert")) == 0
+
+  drag_through(tab, [place, place - Point(100, 100)])
+  expect marked(tab, ".drop").distance(place) < 1.0 and tab.is_disabled("Undo")
+  drag_through(tab, [place, place - Point(60, 0)])
+  tab.click("Clear")
+  expect drawn(tab, ".pen-line") == [marked(tab, ".drop")]
+}
+
+test "starting over ends practice" {
+  set_time_limit(2m)
+  tab = open_answered()
+  tab.click("Try another drop")
+  tab.click("Start over")
+  tab.click("Erase")
+  expect not tab.is_visible(notice) and not tab.is_visible("Next map")
+  expect tab.count(css(".drop, .pen-line")) == 2
 }

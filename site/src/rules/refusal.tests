@@ -1,6 +1,9 @@
 import ./ground { Ground }
+import ./judge { first_wrong_turn }
+import ./profile { profile_of }
 import ./question { ask }
 import ./samples { first_land, roof }
+import ./verdict { judge_pick }
 import ./wording
 
 fn told(land: Land, place: Point) -> Text {
@@ -24,4 +27,23 @@ test "rain that stops in a hollow isn't said to run off the map" {
   bowl = Land(Ground(41, 41, point => 0.2 * point.distance(Point(200, 200))), [])
   expect told(bowl, Point(100, 100))
     == "Rain from there stops in a hollow before it reaches a stream."
+}
+
+// A dealt drop keeps to a good slope well inside the map, and runs for 250 m. Hers needn't.
+test "any drop that isn't refused can be judged and charted, however short its run" {
+  set_time_limit(3m)
+  land = first_land()
+  var shortest = Int.max_value()
+  for i in 0..300 {
+    question = ask(land, Point(F64(i % 20), F64(i / 20)) * 80.0 + Point(33, 37)) else continue
+    shortest = min(shortest, question.path.size)
+    expect first_wrong_turn(question, question.path) is none
+    stream = land.courses[i % land.courses.size].stream
+    verdict = judge_pick(question, stream)
+    expect (verdict.wrong_turn is none) == (stream == question.stream)
+    profile = profile_of(question, verdict, Point(100, 100))
+    expect (profile.water + profile.line).all(point => point.is_finite())
+  }
+
+  expect shortest == 2
 }
