@@ -17,6 +17,9 @@ claim before drill.start_over() { dialog.confirm returned true }
 // Only an answer or starting over changes what's saved.
 claim never uses Storage.set except [drill.submit_line, drill.pick, drill.start_over]
 
+// An answer is saved only by `record`, which can't be called in practice.
+claim never uses Storage.set except [drill.record, drill.start_over]
+
 var shows_guide = false
 var listener = shortcuts.Listener()
 
@@ -39,7 +42,9 @@ view Page() {
       </div>
       <aside class="stack">
         <div class="card stack task">
-          if drill.is_practice { <p class="badge warning practice">"Practice: this doesn't count"</p> }
+          if drill.is_practice {
+            <p class="badge warning practice">"Practice: this doesn't count"</p>
+          }
           if drill.verdict is some(verdict) {
             <Outcome answer={verdict}/>
           } else if drill.placing is some(placing) {

@@ -177,10 +177,17 @@ pub fn pick(stream: Stream) {
 // Each drop or culvert takes one answer, and only the first on a map counts.
 fn settle(take outcome: Answer) {
   if not @is_asking { return }
-  (dealt_for, worth) = (@round.dealt_for, @round.mark(outcome.task(), outcome.misread()))
+  worth = @round.mark(outcome.task(), outcome.misread())
   @verdict = outcome
   follow_subject()
-  if @is_practice { return }
+  if not @is_practice { record(worth) }
+}
+
+// It's public only so that app.stet can claim that no other answer is saved.
+pub fn record(worth: Mark) {
+  proved require not @is_practice
+
+  dealt_for = @round.dealt_for
   @mark = worth
   @saved.change(it => it.record(dealt_for, worth))
 }

@@ -12,8 +12,7 @@ pub view MapBar() {
       match drill.lens {
         :map => "contours every {interval} m · {map_size.x / 1000.0} km across"
         :storm
-          if drill.puzzle
-            is :culvert(_) => "orange drains to the culvert, and gray off the map"
+          if drill.puzzle is :culvert(_) => "orange drains to the culvert, and gray off the map"
         :storm => "each color feeds one stream, and gray runs off the map"
         :model => "the same contours, lifted to {exaggeration} times their height"
       }

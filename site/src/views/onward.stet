@@ -12,7 +12,9 @@ pub view Onward(mark: Mark) {
     <button class.primary={has_verdict} on.click={drill.next_map()}>
       "Next map"<Icon name={icons.arrow_right}/>
     </button>
-    if has_verdict { <button on.click={drill.try_another_drop()}>"Try another drop"</button> }
+    if has_verdict {
+      <button on.click={drill.try_another_drop()}>"Try another drop"</button>
+    }
     <small class="muted forecast">{wording.forecast(drill.progress, mark is :misread(_))}</small>
   </div>
 }
