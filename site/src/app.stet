@@ -1,8 +1,10 @@
+import browser
 import icons { Icon }
 import widgets/dialog
 import widgets/shortcuts
 import ./drill
 import ./keys
+import ./presses
 import ./views/asking { Asking, AskingWhere }
 import ./views/board { Board }
 import ./views/guide { Guide }
@@ -26,7 +28,12 @@ var listener = shortcuts.Listener()
 view Page() {
   <div
     class="page"
-    on.keydown={if @listener.press(event, keys.commands) is some(shortcut) { keys.run(shortcut) }}
+    on.mount={presses.screen_clicks(element)}
+    on.pointerdown={_ = presses.admit_press(event)}
+    on.keydown={
+      if not presses.admit_key(event) { return }
+      if @listener.press(event, keys.commands) is some(shortcut) { keys.run(shortcut) }
+    }
   >
     <header>
       <h1>"Where the Water Runs"</h1>

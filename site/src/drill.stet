@@ -1,5 +1,6 @@
 // The state of the drill, and the only functions that change it.
 import storage
+import ./presses
 import ./rules/geometry { Point }
 import ./rules/land { Stream }
 import ./rules/progress { Mark, Progress }
@@ -85,6 +86,7 @@ fn start_round() {
   @lens = :map
   @close_up = none
   @rounds_started += 1
+  presses.expect_map()
 }
 
 fn pose(take asked: Puzzle, way: Task) {

@@ -1,5 +1,6 @@
 // The map that the trainee works on, and the pen that she draws with.
 import ../drill
+import ../presses
 import ../rules/geometry { Point }
 import ../rules/land { Land }
 import ../rules/sketch { Sketch }
@@ -138,11 +139,13 @@ view FlatMap() {
       tabindex="0"
       class.drawing={drill.is_drawing}
       class.placing={drill.is_placing}
-      on.pointerdown={press(event)}
+      on.pointerdown={if presses.admit_press(event) { press(event) }}
       on.pointermove={drag(event)}
       on.pointerup={lift(event)}
       on.pointercancel={release(event)}
-      on.keydown={if drill.is_drawing or drill.is_placing { nudge(event) }}
+      on.keydown={
+        if presses.admit_key(event) and (drill.is_drawing or drill.is_placing) { nudge(event) }
+      }
       on.keydown.enter={place_at_pointer(event)}
     >
       if drill.is_drawing { <PenLine/> }
