@@ -1,9 +1,10 @@
-import test_tabs { css }
+import test_tabs { BrowserTab, css }
 import ../helpers {
   along_divide, drag_through, drawn, fifth_map, map, novice, open_culvert, open_drill, trace_uphill,
   trace_water,
 }
 import ../rules/geometry { Point }
+import ../rules/land { Stream }
 import ../rules/progress { Progress, Skill }
 import ../rules/runoff { path_from }
 
@@ -183,4 +184,39 @@ test "an outline that goes out and back is ringed where it closed, and counts ag
   expect drawn(tab, ".unjudged")[0].distance(culvert.place()).is_near(47.5, 2.6)
   expect tab.count(css(".wrong-turn")) == 1 and tab.count(css(".runoff")) == 0
   expect tab.texts(css(".forecast")) == ["More ridges next, with 100% shading"]
+}
+
+// What a line from the drop through the corners, and on to the stream, is told.
+fn told_of_line(tab: BrowserTab, question: Question, corners: [Point], stream: Stream) -> Text {
+  course = question.land.courses[Int(stream)].path
+  drag_through(tab, [question.drop] + corners + [course[9]])
+  tab.click("Let it rain")
+  tab.texts(css(".task h2"))[0]
+}
+
+test "a line that rises off a valley's floor climbs out of it, and a level one leaves it" {
+  set_time_limit(2m)
+  (corner, stream, heading, place, advice) = each(
+    (
+      Point(621, 0),
+      Stream.birch,
+      "Your line climbs out of a valley",
+      "20 m along, where it has risen 5 m.",
+      "In a valley the contours make Vs that point uphill",
+    ),
+    (
+      Point(762, 683),
+      Stream.alder,
+      "Your line leaves the valley floor",
+      "65 m along.",
+      "Once water is in a valley it stays there",
+    ),
+  )
+
+  (tab, question) = open_drill(Progress { seed: 213, answered: 2, focus: :valley })
+  expect question.drop.distance(Point(621, 542)) < 1.0
+  tab.click("Draw the path instead")
+  expect told_of_line(tab, question, [corner], stream) == heading
+  expect tab.has_text(css(".finding"), place) and tab.has_text(css(".advice"), advice)
+  expect tab.texts(css(".skills li small"))[1] == "Shading 100% · 1 misread"
 }
