@@ -84,6 +84,12 @@ pub fn climb_at_tip(ground: Ground, line: [Point]) -> F64 {
 fn diagnose(question: Question, line: [Point]) -> Fault {
   require line.size >= 1
 
+  // Unless a saddle is to blame, it's called a climb exactly if the line has risen 2 m.
+  claim if result != :crosses_saddle {
+    (result is not (:follows_ridge | :leaves_valley | :cuts_across))
+      == (climb_at_tip(question.land.ground, line) >= 2.0)
+  }
+
   if saddle_taken(question, line) is not none { return :crosses_saddle }
   ground = question.land.ground
   tip = line[line.size - 1]

@@ -7,7 +7,8 @@ import ./progress { Skill }
 import ./runoff { path_from }
 import ./samples { culvert_of, outline_through, question_of }
 import ./sketch { Sketch }
-import ./verdict { judge_outline, judge_pick, judge_sketch }
+import ./verdict { Verdict, judge_outline, judge_pick, judge_sketch }
+import ./wording
 
 test "each landform's extras go to its own part of the recipe" {
   progress = Progress { seed: 1, focus: :saddle, saddle: Skill { trouble: 2 } }
@@ -263,4 +264,34 @@ test "every landform gets a culvert, whose divide passes when it's traced with a
     appraisal = judge_outline(outline_through(culvert, corners)) else panic("it closes")
     expect appraisal.slip is none
   }
+}
+
+// The verdicts against straight lines in 72 directions, and against each wrong pick.
+fn wrong_answers(question: Question) -> List<Verdict> {
+  var verdicts = question.land.courses.map(course => judge_pick(question, course.stream))
+  for bearing in 0..72 {
+    end = question.drop + heading(tau * F64(bearing) / 72.0) * 300.0
+    line = [question.drop] + steps_between(question.drop, end, 5.0)
+    wrong_turn = first_wrong_turn(question, line)
+    verdicts.push(Verdict { task: :draw, line, reached: question.stream, wrong_turn })
+  }
+
+  verdicts.filter(verdict => verdict.wrong_turn is not none)
+}
+
+test "a verdict that doesn't blame a saddle says that a line climbs exactly if it says that it has risen" {
+  set_time_limit(3m)
+  var out_of_valleys = Set<Task>()
+  for seed in 0..24 {
+    question = question_of(sample_round(seed))
+    for verdict in wrong_answers(question) {
+      if verdict.misread() == :saddle { continue }
+      finding = wording.finding(question, verdict) else panic("it's wrong")
+      said = wording.heading(:drop(question, verdict)) + finding
+      expect said.contains("climbs") == said.contains("has risen")
+      if said.contains("climbs out of a valley") { out_of_valleys.add(verdict.task) }
+    }
+  }
+
+  expect out_of_valleys.size == 2
 }
