@@ -8,6 +8,7 @@ import ./question { Question, leeway_at, stray_limit }
 pub table Fault  | landform: Landform {
   climbs_hill    | :hill
   climbs_valley  | :valley
+  climbs_out     | :valley
   climbs_ridge   | :ridge
   follows_ridge  | :ridge
   crosses_saddle | :saddle
@@ -81,6 +82,13 @@ pub fn climb_at_tip(ground: Ground, line: [Point]) -> F64 {
   heights[heights.size - 1] - (heights.min() else panic("the line has a point"))
 }
 
+// The name of a wrong turn and the words about it both go by this, so they can't disagree.
+pub fn has_risen(ground: Ground, line: [Point]) -> Bool {
+  require line.size >= 1
+
+  climb_at_tip(ground, line) >= telling_climb
+}
+
 fn diagnose(question: Question, line: [Point]) -> Fault {
   require line.size >= 1
 
@@ -93,7 +101,7 @@ fn diagnose(question: Question, line: [Point]) -> Fault {
   if saddle_taken(question, line) is not none { return :crosses_saddle }
   ground = question.land.ground
   tip = line[line.size - 1]
-  has_climbed = climb_at_tip(ground, line) > telling_climb
+  has_climbed = has_risen(ground, line)
 
   // Near a summit the ground falls away on both sides of any line, but that isn't a ridge.
   from_summit = tip.distance_to_any(question.land.summits)
@@ -116,7 +124,8 @@ table name_fault(has_climbed: Bool, following: Landform, left: Landform) -> Faul
   true  | :ridge  | _       => :climbs_ridge
   true  | :valley | _       => :climbs_valley
   false | :ridge  | _       => :follows_ridge
-  _     | _       | :valley => :leaves_valley
+  true  | _       | :valley => :climbs_out
+  false | _       | :valley => :leaves_valley
   true  | _       | _       => :climbs_hill
   false | _       | _       => :cuts_across
 }
@@ -127,7 +136,7 @@ pub fn saddle_taken(question: Question, line: [Point]) -> Saddle? {
 
   ground = question.land.ground
   (tip, direction) = (line[line.size - 1], direction_at_tip(line))
-  has_climbed = climb_at_tip(ground, line) > telling_climb
+  has_climbed = has_risen(ground, line)
   question.land.saddles.first_where(saddle => {
     // A line that has climbed above a saddle is going up the hill beside it.
     is_above = ground.height_at(tip) > ground.height_at(saddle.place) + telling_climb

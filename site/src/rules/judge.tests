@@ -91,13 +91,13 @@ test "a line up a knoll or past its top is blamed on the hill, and not on a ridg
 test "a line that goes up a dry valley, or out of it, is blamed on the valley" {
   dry = Land(roof().ground, [Point(100, 20), Point(900, 700)])
   expect fault_of(dry, [Point(900, 300), Point(900, 100)]) == :climbs_valley
-  expect fault_of(dry, [Point(900, 300), Point(900, 400), Point(700, 420)]) == :leaves_valley
+  expect fault_of(dry, [Point(900, 300), Point(900, 400), Point(700, 420)]) == :climbs_out
 }
 
 test "a line that comes down a slope into a valley, and then leaves it, is blamed on the valley" {
   dry = Land(roof().ground, [Point(100, 20), Point(900, 700)])
   expect fault_of(dry, [Point(700, 200), Point(900, 300), Point(900, 450), Point(700, 470)])
-    == :leaves_valley
+    == :climbs_out
 }
 
 test "a line up a ridge is blamed on the ridge until it's within 150 m of the summit" {

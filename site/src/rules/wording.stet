@@ -1,7 +1,7 @@
 // What the page says about an attempt, and about her progress.
 import ./culvert { Culvert }
 import ./drainage { meeting_from }
-import ./faults { Fault, climb_at_tip }
+import ./faults { Fault, climb_at_tip, has_risen }
 import ./geometry { Point, length_of }
 import ./ground { Ground }
 import ./landforms { Landform }
@@ -15,6 +15,7 @@ import ./verdict { Answer, Appraisal, Verdict }
 table fault_phrase(fault: Fault) -> Str {
   :climbs_hill    => "climbs a hillside"
   :climbs_valley  => "climbs up a valley"
+  :climbs_out     => "climbs out of a valley"
   :climbs_ridge   => "climbs up a ridge"
   :follows_ridge  => "follows a ridge"
   :crosses_saddle => "takes a saddle the wrong way"
@@ -25,6 +26,7 @@ table fault_phrase(fault: Fault) -> Str {
 pub table advice(fault: Fault) -> Str {
   :climbs_hill    => "Find two numbered contours, or a summit, to see which way is down."
   :climbs_valley  => "In a valley the contours make Vs that point uphill. Water leaves by the open end."
+  :climbs_out     => advice(:climbs_valley)
   :climbs_ridge   => "A ridge can look like a valley, but its bends point downhill. Check the numbers."
   :follows_ridge  => "The ground falls away on both sides there, so water slides off to the nearer one."
   :crosses_saddle => "A saddle is a dip in a divide, dashed here in purple. Water keeps to its own side."
@@ -60,8 +62,9 @@ fn headline(verdict: Verdict) -> Text {
 pub fn finding(question: Question, verdict: Verdict) -> Text? {
   turn = try verdict.wrong_turn
   so_far = verdict.line[..turn.at + 1]
-  climb = climb_at_tip(question.land.ground, so_far)
-  risen = if climb >= 2.0 { ", where it has risen {climb.to_fixed(0)} m" } else { "" }
+  ground = question.land.ground
+  climb = climb_at_tip(ground, so_far)
+  risen = if has_risen(ground, so_far) { ", where it has risen {climb.to_fixed(0)} m" } else { "" }
   place = "at the red ring, {length_of(so_far).to_fixed(0)} m along{risen}"
   match verdict.task {
     :draw => "Its first wrong turn is {place}."

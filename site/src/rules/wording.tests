@@ -34,6 +34,7 @@ fn told_and_counted(fault: Fault) -> (Text, Landform?) {
 test told_and_counted {
   :climbs_hill    => ("Your line climbs a hillside", :hill)
   :climbs_valley  => ("Your line climbs up a valley", :valley)
+  :climbs_out     => ("Your line climbs out of a valley", :valley)
   :climbs_ridge   => ("Your line climbs up a ridge", :ridge)
   :follows_ridge  => ("Your line follows a ridge", :ridge)
   :crosses_saddle => ("Your line takes a saddle the wrong way", :saddle)
