@@ -1,7 +1,7 @@
 import test_tabs { BrowserTab, css }
 import ../helpers {
-  along_divide, drag_through, drawn, fifth_map, map, novice, open_culvert, open_drill, trace_uphill,
-  trace_water,
+  along_divide, drag_through, drawn, fifth_map, map, marked, novice, open_culvert, open_drill,
+  trace_uphill, trace_water,
 }
 import ../rules/geometry { Point }
 import ../rules/land { Stream }
@@ -219,4 +219,33 @@ test "a line that rises off a valley's floor climbs out of it, and a level one l
   expect told_of_line(tab, question, [corner], stream) == heading
   expect tab.has_text(css(".finding"), place) and tab.has_text(css(".advice"), advice)
   expect tab.texts(css(".skills li small"))[1] == "Shading 100% · 1 misread"
+}
+
+test "a line or a pick with its back to a saddle is blamed on the slope that it cuts across" {
+  set_time_limit(2m)
+  is_picked = each(false, true)
+  (tab, question) = open_drill(Progress { seed: 457, answered: 1, focus: :valley })
+  expect question.drop.distance(Point(407, 505)) < 1.0
+  if is_picked {
+    tab.click("Pick the stream instead")
+    tab.click("Dipper Beck")
+    expect tab.has_text(css(".finding"), "cuts across the slope")
+  } else {
+    expect told_of_line(tab, question, [Point(600, 505)], :alder)
+      == "Your line cuts across the slope"
+    expect marked(tab, ".wrong-turn").distance(Point(457, 505)) <= 5.0
+  }
+
+  expect tab.count(css("#map .saddle")) == 0
+  expect tab.texts(css(".skills li small"))
+    == ["Shading 100% · 1 misread", "Shading 100%", "Shading 100%", "Shading 100%"]
+}
+
+test "a line that makes for a saddle is blamed on it before it gets there" {
+  set_time_limit(2m)
+  (tab, question) = open_drill(Progress { seed: 3, answered: 1, focus: :saddle })
+  expect question.drop.distance(Point(880, 829)) < 1.0
+  expect told_of_line(tab, question, [Point(1000, 771)], :alder)
+    == "Your line takes a saddle the wrong way"
+  expect tab.has_text(css(".finding"), "44 m along") and tab.count(css("#map .saddle")) == 1
 }
