@@ -3,6 +3,7 @@ import ./chance { between }
 import ./geometry { distances_along, heading, steps_between }
 import ./judge { WrongTurn, first_wrong_turn, misread_saddle }
 import ./land { Stream }
+import ./landforms { Saddle }
 import ./progress { Skill }
 import ./runoff { path_from }
 import ./samples { culvert_of, outline_through, question_of }
@@ -294,4 +295,42 @@ test "a verdict that doesn't blame a saddle says that a line climbs exactly if i
   }
 
   expect out_of_valleys.size == 2
+}
+
+// Whether a step of the line passes from one side of the saddle to the other, within 70 m of it.
+fn goes_through_dashes(line: [Point], saddle: Saddle) -> Bool {
+  for at in 1..line.size {
+    steps = [line[at - 1]] + steps_between(line[at - 1], line[at], 0.01)
+    for i in 1..steps.size {
+      changes_side = saddle.side_of(steps[i - 1]) * saddle.side_of(steps[i]) <= 0.0
+      if changes_side and steps[i].distance(saddle.place) <= 70.01 { return true }
+    }
+  }
+
+  false
+}
+
+test "a saddle is blamed only by a line that has crossed its dashes or come nearer to it" {
+  set_time_limit(3m)
+  var nearer = 0, only_crossed = 0
+  for seed in [2, 3, 7, 11, 15, 19, 23, 457] {
+    land = question_of(sample_round(seed)).land
+    for saddle in land.saddles {
+      for bearing in 0..8 {
+        question = ask(land, saddle.place + heading(tau * F64(bearing) / 8.0) * 55.0) else continue
+        for verdict in wrong_answers(question) {
+          turn = verdict.wrong_turn else panic("it's wrong")
+          blamed = misread_saddle(question, verdict.line, turn) else continue
+          if verdict.line[turn.at].distance(blamed.place) < question.drop.distance(blamed.place) {
+            nearer += 1
+          } else {
+            expect goes_through_dashes(verdict.line[..turn.at + 1], blamed)
+            only_crossed += 1
+          }
+        }
+      }
+    }
+  }
+
+  expect nearer > 100 and only_crossed > 0
 }
