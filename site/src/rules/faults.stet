@@ -140,7 +140,10 @@ pub fn saddle_taken(question: Question, line: [Point]) -> Saddle? {
   question.land.saddles.first_where(saddle => {
     // A line that has climbed above a saddle is going up the hill beside it.
     is_above = ground.height_at(tip) > ground.height_at(saddle.place) + telling_climb
-    not (has_climbed and is_above) and heads_over(saddle, question.path, tip, direction)
+    is_nearer = tip.distance(saddle.place) < question.drop.distance(saddle.place)
+    not (has_climbed and is_above)
+      and heads_over(saddle, question.path, tip, direction)
+      and (is_nearer or saddle.is_crossed_by(line))
   })
 }
 

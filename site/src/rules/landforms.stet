@@ -44,6 +44,26 @@ pub data Saddle { place: Point, spill: Point }
 // How far a point is from the saddle's divide. The sign tells one side from the other.
 pub fn Saddle.side_of(self, point: Point) -> F64 { (point - @place).dot(@spill) }
 
+// A saddle's divide is dashed for this many meters each way.
+const dashed_reach = 70.0
+
+// The two ends of the dashes.
+pub fn Saddle.dashes(self) -> List<Point> {
+  along_divide = @spill.across() * dashed_reach
+  [@place - along_divide, @place + along_divide]
+}
+
+pub fn Saddle.is_crossed_by(self, line: [Point]) -> Bool {
+  for at in 1..line.size {
+    (was, now) = (@side_of(line[at - 1]), @side_of(line[at]))
+    if (was > 0.0) == (now > 0.0) { continue }
+    crossing = line[at - 1].toward(line[at], was / (was - now))
+    if crossing.distance(@place) <= dashed_reach { return true }
+  }
+
+  false
+}
+
 // A post's neighbors, in order round it.
 const neighbors = [(1, 0), (1, 1), (0, 1), (-1, 1), (-1, 0), (-1, -1), (0, -1), (1, -1)]
 

@@ -35,3 +35,12 @@ test "two hills have two summits, with a saddle between them" {
 
 expect has_hollow(Ground(9, 9, point => point.distance(Point(40, 40))))
 expect not has_hollow(roof().ground)
+
+test "a line crosses a saddle's dashes either way, and may come back, but not round their ends" {
+  saddle = Saddle { place: Point(500, 500), spill: Point(1, 0) }
+  expect saddle.dashes() == [Point(500, 430), Point(500, 570)]
+  expect saddle.is_crossed_by([Point(502, 570), Point(498, 570)])
+  expect saddle.is_crossed_by([Point(495, 440), Point(500, 440), Point(505, 440), Point(495, 400)])
+  expect not saddle.is_crossed_by([Point(502, 569), Point(498, 573)])
+  expect not saddle.is_crossed_by([Point(505, 500), Point(501, 500)])
+}

@@ -80,12 +80,7 @@ view WrongLine(question: Question, line: [Point], turn: WrongTurn) {
 }
 
 view SaddleMark(saddle: Saddle) {
-  along_divide = saddle.spill.across() * 70.0
-
-  <polyline
-    class="saddle"
-    points={svg.points([saddle.place - along_divide, saddle.place + along_divide])}
-  />
+  <polyline class="saddle" points={svg.points(saddle.dashes())}/>
 }
 
 pub view Tint(culvert: Culvert) {
