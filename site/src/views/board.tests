@@ -2,8 +2,8 @@ import math { tau }
 import random
 import test_tabs { BrowserTab, css }
 import ../helpers {
-  along_water, drag_through, drawn, map, novice, open_drill, pen_tip, slide_finger_through,
-  trace_water,
+  along_water, drag_through, drawn, map, novice, open_answered, open_drill, pen_tip,
+  slide_finger_through, trace_water,
 }
 import ../rules/chance { between }
 import ../rules/geometry { heading, length_of }
@@ -266,5 +266,35 @@ test "wherever a line is picked up, it waits within that reach, and then stays u
     pointer.lift(tab)
     tab.click("Undo")
     expect drawn(tab, ".pen-line") == before
+  }
+}
+
+const near_cedar_run = Point(1217, 614)
+const in_cedar_run = Point(1269, 667)
+
+fn practice_on_phone(drop: Point) -> BrowserTab {
+  tab = open_answered()
+  tab.resize(390, 800)
+  tab.click("Try another drop")
+  slide_finger_through(tab, [drop])
+  tab
+}
+
+test "on a phone, a drop near its stream is traced by a slide to it or on down it, or by a tap" {
+  set_time_limit(3m)
+  tab = practice_on_phone(near_cedar_run)
+  for place in [near_cedar_run, Point(1190, 590)] { slide_finger_through(tab, [place]) }
+  expect tab.is_disabled("Undo")
+  for stroke in [
+    [near_cedar_run, in_cedar_run].list(),
+    [near_cedar_run, in_cedar_run, Point(1335, 621)].list(),
+    [in_cedar_run].list(),
+  ] {
+    slide_finger_through(tab, stroke)
+    expect pen_tip(tab).distance(Point(1259, 656)) < 5.0
+    tab.click("Let it rain")
+    expect tab.texts(css(".task h2")) == ["That's where the water runs"]
+    tab.click("Try another drop")
+    slide_finger_through(tab, [near_cedar_run])
   }
 }
