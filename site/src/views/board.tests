@@ -2,13 +2,15 @@ import math { tau }
 import random
 import test_tabs { BrowserTab, css }
 import ../helpers {
-  along_water, drag_through, drawn, map, novice, open_answered, open_drill, pen_tip,
-  slide_finger_through, trace_water,
+  along_water, drag_through, drawn, fifth_map, map, novice, open_answered, open_culvert, open_drill,
+  pen_tip, slide_finger_through, trace_water,
 }
-import ../rules/chance { between }
-import ../rules/geometry { heading, length_of }
+import ../rules/chance { between, somewhere }
+import ../rules/geometry { heading, length_of, steps_between }
 import ../rules/progress { Progress }
+import ../rules/question { ask }
 import ../rules/runoff { path_from }
+import ../rules/samples { first_land }
 
 with test_tabs
 
@@ -297,4 +299,80 @@ test "on a phone, a drop near its stream is traced by a slide to it or on down i
     tab.click("Try another drop")
     slide_finger_through(tab, [near_cedar_run])
   }
+}
+
+test "a finger that traces a short run is praised, wherever beside the drop it landed" {
+  set_time_limit(6m)
+  (land, tab) = (first_land(), open_answered())
+  tab.resize(390, 800)
+
+  // The first three land across a stream, and the rest anywhere within a finger's reach.
+  var tries: List<(Point, Point)> = [
+    (Point(1293, 697), Point(1198, 697)),
+    (Point(493, 937), Point(588, 937)),
+    (Point(733, 177), Point(733, 247)),
+  ]
+
+  var rng = random.new(3)
+  while tries.size < 10 {
+    drop = somewhere(edit rng, map_size, 130)
+    if ask(land, drop) is some(question) and length_of(question.path) < 95.0 {
+      tries.push((drop, drop + heading(between(edit rng, 0, tau)) * between(edit rng, 0, 95)))
+    }
+  }
+
+  for (drop, landing) in tries {
+    tab.click("Try another drop")
+    slide_finger_through(tab, [drop])
+    question = ask(land, drop) else panic("it's fair")
+    slide_finger_through(
+      tab,
+      [landing] + steps_between(landing, drop, 20.0) + along_water(question),
+    )
+    expect tab.is_enabled("Let it rain")
+    tab.click("Let it rain")
+    expect tab.texts(css(".task h2")) == ["That's where the water runs"]
+  }
+}
+
+test "a waiting line runs to a stream that the pointer enters or jumps, but not one that it lands in" {
+  set_time_limit(3m)
+  (pointer, is_begun) =
+    each((Pointer.finger, false), (Pointer.finger, true), (Pointer.mouse, false))
+  drop = near_cedar_run.toward(in_cedar_run, if pointer == :finger { 0.5 } else { 0.65 })
+  tab = practice_on_phone(drop)
+  if is_begun {
+    for key in ["up", "left"] { tab.press_in(map(), key) }
+  }
+
+  before = drawn(tab, ".pen-line")
+  expect (before.size > 1) == is_begun
+
+  pointer.land(tab, in_cedar_run)
+  pointer.move(tab, in_cedar_run + Point(5, -3))
+  pointer.move(tab, drop)
+  expect drawn(tab, ".pen-line") == before
+  pointer.move(tab, in_cedar_run)
+  expect tab.has_text(css(".task"), "Your line reaches Cedar Run")
+  pointer.lift(tab)
+  tab.click("Undo")
+
+  far_bank = Point(1287, 685)
+  expect first_land().stream_at(far_bank) is none
+  pointer.land(tab, drop)
+  pointer.move(tab, far_bank)
+  expect tab.has_text(css(".task"), "Your line reaches Cedar Run")
+}
+
+test "an outline waits in a stream as it does on dry ground, and a tap on one doesn't begin it" {
+  set_time_limit(2m)
+  (tab, culvert) = open_culvert(fifth_map)
+  tab.resize(390, 800)
+  (land, start) = (culvert.land(), culvert.place())
+  around = List.filled_by(36, i => start + heading(tau * F64(i) / 36.0) * 60.0)
+  wet = around.first_where(place => land.stream_at(place) is not none)
+    else panic("it's on a stream")
+  slide_finger_through(tab, [start + (wet - start).across(), wet])
+  slide_finger_through(tab, [wet])
+  expect tab.is_disabled("Undo")
 }
