@@ -21,9 +21,21 @@ data Reach { middle: Point, radius: F64 }
 
 fn Reach.covers(self, place: Point) -> Bool { place.distance(@middle) <= @radius }
 
-// The pointer that holds the pen. The line waits until that has left its reach, or else a finger
-// that landed a little uphill of the drop would be blamed for climbing.
-data Grip { pointer: Int, waits_within: Reach? }
+// A line that's picked up waits, or else a finger that landed a little uphill of the drop would be
+// blamed for climbing. `ashore` is where the pointer last was on dry ground. It's none until that's
+// on the line's own bank, so a finger that landed in or across a stream can come back to the drop.
+data Wait { reach: Reach, ashore: Point? = none }
+
+// Returns none once the pointer has left the reach, or has gone from dry ground into a stream.
+fn Wait.after_move(self, sketch: Sketch, place: Point) -> Wait? {
+  if not @reach.covers(place) { return none }
+  is_dry = not sketch.meets_stream(@ashore else sketch.tip(), place)
+  if is_dry { return Wait { reach: @reach, ashore: place } }
+  if @ashore is none { self } else { none }
+}
+
+// The pointer that holds the pen.
+data Grip { pointer: Int, wait: Wait? }
 
 fn meters_per_pixel(event: PointerEvent) -> F64 { map_size.x / event.width }
 fn place_of(event: PointerEvent) -> Point { Point(event.x, event.y) * meters_per_pixel(event) }
@@ -82,25 +94,26 @@ view FlatMap() {
 
     is_second_finger = @grip is some(grip) and grip.pointer != event.id
     if not drill.is_drawing or event.button != 0 or is_second_finger { return }
-    @grip = Grip { pointer: event.id, waits_within: reach_for(event, drill.sketch) }
+    @grip = Grip { pointer: event.id, wait: Wait { reach: reach_for(event, drill.sketch) } }
     drag(event)
   }
 
   fn drag(event: PointerEvent) {
     if @grip is some(grip) and grip.pointer == event.id {
-      if grip.waits_within is some(reach) and reach.covers(place_of(event)) { return }
-      @grip = Grip { pointer: event.id, waits_within: none }
-      drill.draw_to(place_of(event))
+      wait = grip.wait?.after_move(drill.sketch, place_of(event))
+      @grip = Grip { pointer: event.id, wait }
+      if wait is none { drill.draw_to(place_of(event)) }
     }
   }
 
   // Lifting while the line waits is a tap, which is its next point unless it only picked up the
-  // marker.
+  // marker. A tap on a stream is always meant for the stream.
   fn lift(event: PointerEvent) {
     if drill.is_placing and event.touch { drill.place_drop(place_of(event)) }
-    if @grip is some(grip) and grip.pointer == event.id and grip.waits_within is some(reach) {
-      is_on_drop = drill.sketch.is_blank() and reach.covers(place_of(event))
-      if not is_on_drop { drill.draw_to(place_of(event)) }
+    if @grip is some(grip) and grip.pointer == event.id and grip.wait is some(wait) {
+      place = place_of(event)
+      is_on_drop = drill.sketch.is_blank() and wait.reach.covers(place)
+      if not is_on_drop or drill.sketch.meets_stream(place, place) { drill.draw_to(place) }
     }
 
     release(event)
