@@ -1,6 +1,8 @@
 import json
 import test_tabs { BrowserTab, css, open_tab, wait }
-import ./helpers { drawn, novice, open_answered, open_drill, open_with, trace_water }
+import ./helpers {
+  drawn, novice, open_answered, open_drill, open_with, slide_finger_through, trace_water,
+}
 import ./rules/geometry { Point }
 import ./rules/progress { Progress, Skill }
 
@@ -118,4 +120,38 @@ test "a press that's held while another tab brings the next map doesn't answer t
   expect tab.stored(:local, "progress") == third_map
   tab.click("Alder Brook")
   expect tab.has_text(css(".score"), "of 3 right")
+}
+
+// Those of the targets that aren't wholly in a window of this size, as it's scrolled now.
+fn out_of_sight(tab: BrowserTab, window: (Int, Int), targets: [Text]) -> List<Text> {
+  targets.filter(target => {
+    boxes = tab.bounding_boxes(target)
+    boxes.is_empty() or boxes.any(box => {
+      min(box.x, box.y) < 0.0
+        or box.x + box.width > F64(window.0)
+        or box.y + box.height > F64(window.1)
+    })
+  })
+}
+
+test "on a phone held sideways, the whole map is seen with a refusal, and with the next question" {
+  set_time_limit(2m)
+  tab = open_answered()
+  window = (844, 390)
+  tab.resize(window.0, window.1)
+  tab.tap("Try another drop")
+  slide_finger_through(tab, [Point(606, 861)])
+  expect tab.texts(css(".task .alert")) == ["That's in Alder Brook, so choose dry ground."]
+  expect out_of_sight(tab, window, [css(".board"), css(".task .alert"), css(".practice")]) == []
+  tab.tap("Next map")
+  expect tab.texts(css(".task h2")) == ["Where does this raindrop run?"]
+  expect out_of_sight(tab, window, [css(".board"), css(".task h2"), "Let it rain"]) == []
+}
+
+test "at 320 pixels wide, the page fits and Field guide can be read in full" {
+  set_time_limit(2m)
+  tab = open_with(novice)
+  tab.resize(320, 640)
+  expect not tab.overflows_horizontally(css("html"))
+  expect out_of_sight(tab, (320, 640), ["Field guide"]) == []
 }
