@@ -1,7 +1,8 @@
 import json
 import test_tabs { BrowserTab, css, open_tab, wait }
 import ./helpers {
-  drawn, novice, open_answered, open_drill, open_with, slide_finger_through, trace_water,
+  along_divide, drag_through, drawn, fifth_map, novice, open_culvert, open_answered, open_drill,
+  open_with, slide_finger_through, trace_water,
 }
 import ./rules/geometry { Point }
 import ./rules/progress { Progress, Skill }
@@ -154,4 +155,62 @@ test "at 320 pixels wide, the page fits and Field guide can be read in full" {
   tab.resize(320, 640)
   expect not tab.overflows_horizontally(css("html"))
   expect out_of_sight(tab, (320, 640), ["Field guide"]) == []
+}
+
+// Goes through every kind of question, and through each view of a verdict. It tells `look` whether
+// a question is showing.
+fn tour(window: (Int, Int), look: fn(BrowserTab, Bool)) {
+  (tab, culvert) = open_culvert(fifth_map)
+  tab.resize(window.0, window.1)
+  look(tab, true)
+  drag_through(tab, along_divide(culvert))
+  for button in ["Let it rain", "Downpour", "3D model"] {
+    tab.tap(button)
+    look(tab, false)
+  }
+
+  tab.tap("Try another drop")
+  drag_through(tab, [culvert.divide[culvert.divide.size / 2]])
+  expect tab.has_text(css(".task .alert"), "too close to a divide")
+  look(tab, true)
+  drag_through(tab, [Point(500, 720)])
+  look(tab, true)
+  for button in [
+    "Pick the stream instead",
+    "Alder Brook",
+    "Try another drop",
+    "Next map",
+    "Start over",
+    "Erase",
+    "Pick the stream instead",
+  ] {
+    wait(1s)
+    tab.tap(button)
+    look(tab, button is not ("Alder Brook" | "Start over"))
+  }
+
+  expect tab.has_text(css(".task .alert"), "This map is for drawing")
+}
+
+test "on a phone held sideways, every question is seen with the whole map and its answers" {
+  set_time_limit(5m)
+  (width, height) = each((844, 390), (667, 375), (932, 430))
+  needed = css(".board, .task :is(h2, .alert, .practice, .row .primary, .choices button)")
+  tour((width, height), (tab, is_asking) => {
+    expect not tab.overflows_horizontally(css("html"))
+    if is_asking { expect out_of_sight(tab, (width, height), [needed]) == [] }
+  })
+}
+
+test "from 320 pixels wide up, the page never scrolls sideways" {
+  set_time_limit(5m)
+  tour((320, 640), (tab, _) => {
+    for (width, height) in [
+      (360, 740), (480, 320), (568, 320), (577, 800), (641, 800), (897, 800), (320, 240),
+      (320, 640),
+    ] {
+      tab.resize(width, height)
+      expect not tab.overflows_horizontally(css("html"))
+    }
+  })
 }
