@@ -32,7 +32,7 @@ svg { stroke-linecap: round; stroke-linejoin: round }
 }
 
 .page > header { display: flex; align-items: center; gap: 1rem; min-height: 4rem }
-.page > header h1 { margin: 0; font-size: 1.75rem; font-style: italic; font-weight: 600; white-space: nowrap }
+.page > header h1 { margin: 0; font-size: 1.75rem; font-style: italic; font-weight: 600 }
 .page > header p { margin: 0.4rem 0 0 }
 .page > header button { margin-left: auto }
 
@@ -55,6 +55,33 @@ aside .card { padding: 0.9rem 1rem }
 @media (max-width: 36rem) {
   :root { --boost: 1.6; --zoomed-boost: 1.1 }
   .page { padding-inline: 0.5rem }
-  .page > header { min-height: 3.25rem }
-  .page > header h1 { font-size: 1.35rem }
+  .page > header { min-height: 3.25rem; gap: 0 }
+  .page > header h1 { font-size: min(1.35rem, 5.8vw) }
+}
+
+/* On a phone held sideways, the map stays put, and the panel beside it scrolls by itself. */
+@media (max-height: 30rem) and (min-width: 34rem) {
+  :root { --boost: 1.6; --zoomed-boost: 1.1 }
+
+  .page {
+    --map: min(52vw, (100dvh - 5rem) * 4 / 3);
+    display: grid;
+    grid-template: auto minmax(0, 1fr) / var(--map) minmax(0, 1fr);
+    column-gap: 0.5rem;
+    max-width: none;
+    height: 100dvh;
+    padding: 0 0.5rem;
+  }
+
+  .page > main { display: contents }
+  .map-side { grid-area: 1 / 1 / 3; padding-top: 0.5rem }
+  .page > header { min-height: 2.5rem; gap: 0 }
+  .page > header h1 { font-size: 1.05rem }
+  .page > header p { display: none }
+
+  #panel { overflow-y: auto; padding-bottom: 0.5rem }
+  #panel .card { padding: 0.6rem 0.75rem }
+  .task { --gap: 0.4rem }
+  .task h2 { font-size: 1.15rem }
+  .task .alert { padding: 0.35rem 0.6rem }
 }

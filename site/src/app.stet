@@ -25,6 +25,13 @@ claim never uses Storage.set except [drill.record, drill.start_over]
 var shows_guide = false
 var listener = shortcuts.Listener()
 
+// Where the panel scrolls by itself, each new question starts at its top.
+task show_question {
+  restart on drill.rounds_started, drill.is_placing
+
+  Window.scroll("panel", 0, 0)
+}
+
 view Page() {
   <div
     class="page"
@@ -43,11 +50,11 @@ view Page() {
       </button>
     </header>
     <main>
-      <div>
+      <div class="map-side">
         <Board/>
         <MapBar/>
       </div>
-      <aside class="stack">
+      <aside id="panel" class="stack">
         <div class="card stack task">
           if drill.is_practice {
             <p class="badge warning practice">"Practice: this doesn't count"</p>

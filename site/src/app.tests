@@ -1,11 +1,13 @@
 import json
 import test_tabs { BrowserTab, css, open_tab, wait }
 import ./helpers {
-  along_divide, drag_through, drawn, fifth_map, novice, open_culvert, open_answered, open_drill,
-  open_with, slide_finger_through, trace_water,
+  along_divide, drag_through, drawn, fifth_map, novice, open_answered, open_drill, open_with,
+  slide_finger_through, trace_water,
 }
 import ./rules/geometry { Point }
 import ./rules/progress { Progress, Skill }
+import ./rules/round { deal }
+import ./rules/samples { culvert_of }
 
 with test_tabs
 
@@ -151,7 +153,7 @@ test "on a phone held sideways, the whole map is seen with a refusal, and with t
 
 test "at 320 pixels wide, the page fits and Field guide can be read in full" {
   set_time_limit(2m)
-  tab = open_with(novice)
+  tab = open_with(novice, has_touch_screen: true)
   tab.resize(320, 640)
   expect not tab.overflows_horizontally(css("html"))
   expect out_of_sight(tab, (320, 640), ["Field guide"]) == []
@@ -160,7 +162,7 @@ test "at 320 pixels wide, the page fits and Field guide can be read in full" {
 // Goes through every kind of question, and through each view of a verdict. It tells `look` whether
 // a question is showing.
 fn tour(window: (Int, Int), look: fn(BrowserTab, Bool)) {
-  (tab, culvert) = open_culvert(fifth_map)
+  (tab, culvert) = (open_with(fifth_map, has_touch_screen: true), culvert_of(deal(fifth_map)))
   tab.resize(window.0, window.1)
   look(tab, true)
   drag_through(tab, along_divide(culvert))
@@ -198,7 +200,9 @@ test "on a phone held sideways, every question is seen with the whole map and it
   needed = css(".board, .task :is(h2, .alert, .practice, .row .primary, .choices button)")
   tour((width, height), (tab, is_asking) => {
     expect not tab.overflows_horizontally(css("html"))
-    if is_asking { expect out_of_sight(tab, (width, height), [needed]) == [] }
+    if not is_asking { return }
+    expect out_of_sight(tab, (width, height), [needed]) == []
+    expect not tab.bounding_box(css(".task")).overlaps(tab.bounding_box(css(".page > header")))
   })
 }
 
@@ -210,7 +214,7 @@ test "from 320 pixels wide up, the page never scrolls sideways" {
       (320, 640),
     ] {
       tab.resize(width, height)
-      expect not tab.overflows_horizontally(css("html"))
+      for part in ["html", "#panel", ".task"] { expect not tab.overflows_horizontally(css(part)) }
     }
   })
 }

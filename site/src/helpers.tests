@@ -14,8 +14,9 @@ pub const fifth_map = Progress { ..novice, answered: 4 }
 
 pub fn map() -> Text { css("#map") }
 
-pub fn open_with(progress: Progress) -> BrowserTab {
+pub fn open_with(progress: Progress, has_touch_screen: Bool = false) -> BrowserTab {
   tab = open_blank_tab()
+  if has_touch_screen { tab.add_touch_screen() }
   tab.store(:local, "progress", json.encode(progress))
   tab.visit("/")
   tab

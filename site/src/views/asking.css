@@ -1,5 +1,5 @@
-.choices { display: grid; grid-template-columns: 1fr 1fr; gap: 0.5rem }
-.choices button { justify-content: start; min-height: 2.5rem }
+.choices { display: grid; grid-template-columns: repeat(2, minmax(0, 1fr)); gap: 0.5rem }
+.choices button { justify-content: start; min-height: 2.5rem; white-space: normal; text-align: start }
 
 .letter {
   flex: none;
@@ -9,6 +9,7 @@
   color: white;
   font-weight: 700;
   line-height: 1.4rem;
+  text-align: center;
 }
 
 .switch-task { align-self: start; justify-self: start }
