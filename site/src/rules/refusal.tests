@@ -1,8 +1,10 @@
 import ./ground { Ground }
 import ./judge { first_wrong_turn }
 import ./profile { profile_of }
+import ./progress { Progress }
 import ./question { ask }
-import ./samples { first_land, roof }
+import ./round { deal }
+import ./samples { first_land, question_of, roof }
 import ./verdict { judge_pick }
 import ./wording
 
@@ -46,4 +48,16 @@ test "any drop that isn't refused can be judged and charted, however short its r
   }
 
   expect shortest == 2
+}
+
+const too_flat = "Rain from around there reaches ground that's too flat to judge."
+
+fn land_with_flats() -> Land {
+  question_of(deal(Progress { seed: 33, answered: 3, focus: :valley })).land
+}
+
+test "rain that stops on dry ground isn't put down to a hollow or a divide" {
+  land = land_with_flats()
+  expect told(land, Point(1123, 793)) == too_flat and told(land, Point(1080, 740)) == too_flat
+  expect told(first_land(), Point(740, 580)).contains("too close to a divide")
 }
