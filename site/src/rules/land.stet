@@ -87,3 +87,9 @@ pub fn Land.run_from(self, drop: Point) -> Course? {
   arrival = try path.find_where(point => @stream_at(point) is not none)
   Course { stream: try @stream_at(path[arrival]), path: path[..arrival + 1] }
 }
+
+// Whether a raindrop comes to rest on dry ground, before it meets a stream or leaves the map.
+pub fn Land.stops_rain_from(self, drop: Point) -> Bool {
+  path = path_from(@ground, drop)
+  path.all(point => @stream_at(point) is none) and @ground.depth_inside(path[path.size - 1]) > 0.0
+}

@@ -2,8 +2,8 @@
 // only one that can make one.
 import math { tau }
 import ./geometry { Point, heading, is_in_range }
-import ./land { Land, Stream, is_dry_until_end }
-import ./runoff { descends }
+import ./land { Course, Land, Stream, is_dry_until_end }
+import ./runoff { descends, path_from }
 
 // The radius of the drop's marker, in meters.
 const marker_radius = 14.0
@@ -108,19 +108,43 @@ pub fn ask(land: Land, drop: Point) -> Question? {
 
   if not (land.ground.depth_inside(drop) > 0.0) { return none }
   run = try land.run_from(drop)
-  if run.path.size < 2 or not neighbors_keep_near(land, drop, run.path) { return none }
-  if not rim_agrees(land, drop, run.path, run.stream) { return none }
-  if not neighbors_agree(land, drop, run.path, run.stream) { return none }
+  if run.path.size < 2 or not rain_around_agrees(land, drop, run, may_stop: false) { return none }
   Question { land, drop, path: run.path, stream: run.stream }
 }
 
-fn neighbors_agree(land: Land, drop: Point, path: [Point], stream: Stream) -> Bool {
-  claim result == is_clear_of_divides(land, drop, path, stream)
+// Whether the rain around a drop takes the same way as its own. With `may_stop`, rain that stops on
+// dry ground only has to take that way as far as it goes.
+pub fn rain_around_agrees(land: Land, drop: Point, run: Course, may_stop: Bool) -> Bool {
+  claim if not may_stop {
+    result
+      == (has_room_for_a_pen(land, drop, run.path)
+        and has_a_fair_rim(land, drop, run.path, run.stream)
+        and is_clear_of_divides(land, drop, run.path, run.stream))
+  }
+
+  neighbors_keep_near(land, drop, run.path, run.stream, may_stop)
+    and rim_agrees(land, drop, run.path, run.stream, may_stop)
+    and neighbors_agree(land, drop, run.path, run.stream, may_stop)
+}
+
+// With `may_stop`, rain that stops on dry ground counts as bound for the drop's stream.
+fn rain_from(land: Land, start: Point, stream: Stream, may_stop: Bool) -> Course? {
+  claim if not may_stop { identical(result, land.run_from(start)) }
+
+  if may_stop and land.stops_rain_from(start) {
+    return Course { stream, path: path_from(land.ground, start) }
+  }
+
+  land.run_from(start)
+}
+
+fn neighbors_agree(land: Land, drop: Point, path: [Point], stream: Stream, may_stop: Bool) -> Bool {
+  claim if not may_stop { result == is_clear_of_divides(land, drop, path, stream) }
 
   reach = divide_margin / 10
   for east in -reach..reach + 1 {
     for south in -reach..reach + 1 {
-      rain = land.run_from(beside(drop, east, south)) else return false
+      rain = rain_from(land, beside(drop, east, south), stream, may_stop) else return false
       if rain.stream != stream or not takes_same_way(rain.path, path) { return false }
     }
   }
@@ -140,11 +164,17 @@ pub fn leeway_at(drop: Point, point: Point) -> F64 { min(35.0 + point.distance(d
 
 // The four nearest neighbors have to keep well inside a line's leeway. Otherwise a line that began
 // a pen's width to one side could be read perfectly and still be marked wrong.
-fn neighbors_keep_near(land: Land, drop: Point, path: [Point]) -> Bool {
-  claim result == has_room_for_a_pen(land, drop, path)
+fn neighbors_keep_near(
+  land: Land,
+  drop: Point,
+  path: [Point],
+  stream: Stream,
+  may_stop: Bool,
+) -> Bool {
+  claim if not may_stop { result == has_room_for_a_pen(land, drop, path) }
 
   for (east, south) in [(1, 0), (0, 1), (-1, 0), (0, -1)] {
-    other = land.run_from(beside(drop, east, south)) else return false
+    other = rain_from(land, beside(drop, east, south), stream, may_stop) else return false
     if not keeps_near(other.path, drop, path, 0.7) { return false }
   }
 
@@ -153,12 +183,13 @@ fn neighbors_keep_near(land: Land, drop: Point, path: [Point]) -> Bool {
 
 // She may read the rain from anywhere under the marker, so that from its rim has to be a right
 // answer too.
-fn rim_agrees(land: Land, drop: Point, path: [Point], stream: Stream) -> Bool {
-  claim result == has_a_fair_rim(land, drop, path, stream)
+fn rim_agrees(land: Land, drop: Point, path: [Point], stream: Stream, may_stop: Bool) -> Bool {
+  claim if not may_stop { result == has_a_fair_rim(land, drop, path, stream) }
 
   for bearing in 0..16 {
     start = drop + heading(tau * F64(bearing) / 16.0) * marker_radius
-    rain = land.run_from(start) else return false
+    prove identical(start, compass_point(drop, bearing))
+    rain = rain_from(land, start, stream, may_stop) else return false
     if rain.stream != stream or not keeps_near(rain.path, drop, path, 1.0) { return false }
   }
 

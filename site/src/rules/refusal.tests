@@ -7,9 +7,12 @@ import ./profile { profile_of }
 import ./progress { Progress }
 import ./question { ask }
 import ./round { deal }
+import ./runoff { path_from }
 import ./samples { first_land, question_of, roof }
 import ./verdict { judge_pick }
 import ./wording
+
+const too_flat = "Rain from around there reaches ground that's too flat to judge."
 
 fn told(land: Land, place: Point) -> Text {
   expect ask(land, place) is none
@@ -30,8 +33,7 @@ test "each place that can't be asked is given its own reason" {
 
 test "rain that stops in a hollow isn't said to run off the map" {
   bowl = Land(Ground(41, 41, point => 0.2 * point.distance(Point(200, 200))), [])
-  expect told(bowl, Point(100, 100))
-    == "Rain from there stops in a hollow before it reaches a stream."
+  expect told(bowl, Point(100, 100)) == too_flat
 }
 
 // A dealt drop keeps to a good slope well inside the map, and runs for 250 m. Hers needn't.
@@ -52,8 +54,6 @@ test "any drop that isn't refused can be judged and charted, however short its r
 
   expect shortest == 2
 }
-
-const too_flat = "Rain from around there reaches ground that's too flat to judge."
 
 fn land_with_flats() -> Land {
   question_of(deal(Progress { seed: 33, answered: 3, focus: :valley })).land

@@ -65,7 +65,8 @@ pub fn Sketch.reached(self) -> Stream? {
 // Whether a line would be stopped by a stream anywhere between the two places. An outline never is.
 pub fn Sketch.meets_stream(self, from: Point, to: Point) -> Bool {
   @puzzle is :drop(question)
-    and steps_between(from, to, point_spacing).any(step => question.land.stream_at(step) is not none)
+    and steps_between(from, to, point_spacing)
+      .any(step => question.land.stream_at(step) is not none)
 }
 
 // The line as she sees it. A closed outline runs on straight to its culvert.

@@ -87,7 +87,7 @@ pub fn refusal(reason: Refusal) -> Text {
   match reason {
     :in_stream(stream) => "That's in {stream.title}, so choose dry ground."
     :runs_off => "Rain from there runs off the map before it reaches a stream."
-    :stops_in_hollow => "Rain from there stops in a hollow before it reaches a stream."
+    :too_flat => "Rain from around there reaches ground that's too flat to judge."
     :near_edge => "That's too close to the edge of the map to judge."
     :near_divide =>
       "That's too close to a divide to judge, since the rain around it runs different ways."
