@@ -50,16 +50,13 @@ def all_that_shows(phone):
 
 
 def bring_map(phone, answered, button):
-    """Returns the moment at which she asked for the next map, and that map's caption."""
+    """Returns the moment at which she asked for the next map, and that map's number."""
     phone.open_with({"seed": 2, "answered": answered})
     phone.choose("Pick the stream instead")
     phone.choose("Alder Brook")
     phone.choose("Start over" if button == "Erase" else "Try another drop")
     phone.slow_down(4)
-    place, start = phone.middle_of(button), time.time()
-    phone.tap(place, start)
-    time.sleep(0.1)
-    return start, f"Map {1 if button == 'Erase' else answered + 2} ·"
+    return phone.tap_button(button), 1 if button == "Erase" else answered + 2
 
 
 with open_phone() as phone:
@@ -71,20 +68,20 @@ with open_phone() as phone:
         (to_pick, [taps]),
         (to_pick, [keys]),
         (to_outline, [clicks, keys]),
-        ((0, "Erase"), [taps]),
+        ((1, "Erase"), [taps]),
     ]:
-        start, caption = bring_map(phone, *way)
+        start, number = bring_map(phone, *way)
+        caption = f"Map {number} ·"
         for send in inputs:
             send(phone, start + 0.01, lambda: phone.wait_for(caption))
-        phone.wait_for("km across")
+        phone.wait_for(caption)
         time.sleep(1)
         phone.slow_down(1)
         shown = all_that_shows(phone)
 
         # A reload brings back the map that's waiting, as it is before she has done anything.
-        answered = 0 if way[1] == "Erase" else way[0] + 1
         phone.open_with(shown[2])
-        if shown != all_that_shows(phone) or shown[2].get("answered", 0) != answered:
+        if shown != all_that_shows(phone) or shown[2].get("answered", 0) != number - 1:
             failures.append((way, [send.__name__ for send in inputs]))
             continue
 

@@ -36,9 +36,12 @@ class Phone:
         self.last_id += 1
         command = {"id": self.last_id, "method": method, "params": params, **self.session}
         os.write(self.commands, json.dumps(command).encode() + b"\0")
+        return self.last_id
 
     def call(self, method, **params):
-        self.send(method, **params)
+        return self.reply_to(self.send(method, **params))
+
+    def reply_to(self, command_id):
         while True:
             while b"\0" not in self.unread:
                 more = os.read(self.replies, 1 << 16)
@@ -47,7 +50,7 @@ class Phone:
             text, self.unread = self.unread.split(b"\0", 1)
             reply = json.loads(text)
             assert "error" not in reply, reply
-            if reply.get("id") == self.last_id:
+            if reply.get("id") == command_id:
                 return reply["result"]
 
     def evaluate(self, code):
@@ -106,9 +109,20 @@ class Phone:
         self.touch("touchStart", moment, place)
         self.touch("touchEnd", moment + 0.001)
 
+    def tap_button(self, label):
+        """Returns the moment of the tap, as soon as the page begins to handle it."""
+        place = self.middle_of(label)
+        listener = "new Promise(done => addEventListener('click', () => done(), true))"
+        heard = self.send("Runtime.evaluate", expression=listener, awaitPromise=True)
+        self.rest()
+        moment = time.time()
+        self.tap(place, moment)
+        self.reply_to(heard)
+        return moment
+
     def choose(self, label):
         """Taps a button, and then pauses, so that the next tap doesn't make a double one."""
-        self.tap(self.middle_of(label), time.time())
+        self.tap_button(label)
         self.rest()
         time.sleep(0.6)
 
