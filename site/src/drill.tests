@@ -3,7 +3,7 @@ import json
 import test_tabs { BrowserTab, css, open_tab }
 import ./helpers {
   along_divide, drag_through, drawn, fifth_map, map, marked, novice, open_answered, open_culvert,
-  open_drill, pen_tip, shading_of, slide_finger_through, trace_uphill, trace_water,
+  open_drill, pen_tip, practice_at, shading_of, slide_finger_through, trace_uphill, trace_water,
 }
 import ./rules/progress { Skill }
 import ./rules/samples { question_of }
@@ -15,11 +15,6 @@ const prompt = "Press where the next drop should fall"
 
 const slope = Point(1100, 860)
 const in_cedar_run = Point(1241, 683)
-
-fn practice_at(tab: BrowserTab, place: Point) {
-  tab.click("Try another drop")
-  drag_through(tab, [place])
-}
 
 fn saved_in(tab: BrowserTab) -> Text { tab.stored(:local, "progress") else panic("it's saved") }
 

@@ -60,6 +60,20 @@ pub fn open_answered() -> BrowserTab {
   tab
 }
 
+// The same map on a laptop, once she has picked Alder Brook for it.
+pub fn open_wrongly_picked() -> BrowserTab {
+  tab = open_with(novice)
+  tab.resize(1280, 800)
+  tab.click("Pick the stream instead")
+  tab.click("Alder Brook")
+  tab
+}
+
+pub fn practice_at(tab: BrowserTab, place: Point) {
+  tab.click("Try another drop")
+  drag_through(tab, [place])
+}
+
 // Drags 60 m straight uphill, and from there to the water's stream.
 pub fn trace_uphill(tab: BrowserTab, question: Question) {
   uphill = question.drop - question.land.ground.fall_at(question.drop).unit() * 60.0

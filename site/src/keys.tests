@@ -1,7 +1,7 @@
 import test_tabs { css }
 import ./helpers {
-  along_divide, drag_through, fifth_map, map, marked, novice, open_answered, open_culvert,
-  open_drill, pen_tip, trace_water,
+  along_divide, drag_through, drawn, fifth_map, map, marked, novice, open_answered, open_culvert,
+  open_drill, open_with, pen_tip, trace_water,
 }
 import ./rules/geometry { Point }
 
@@ -26,6 +26,19 @@ test "the arrows draw, and each shortcut works only at its own step" {
   tab.click("Pick the stream instead")
   tab.press("b")
   expect tab.has_text(css(".task"), "Birch Creek") and tab.is_visible("Next map")
+}
+
+test "an arrow draws with Shift but not with Ctrl or Alt, and a reload loses the line" {
+  set_time_limit(2m)
+  tab = open_with(novice)
+  tab.resize(1280, 800)
+  tab.focus(map())
+  for key in ["ctrl+right", "alt+down"] { tab.press(key) }
+  expect drawn(tab, ".pen-line").size == 1
+  tab.press("shift+right")
+  expect pen_tip(tab).distance(Point(526, 396)) < 1.0 and tab.is_enabled("Undo")
+  tab.reload()
+  expect marked(tab, ".drop").distance(Point(516, 396)) < 1.0 and tab.is_disabled("Undo")
 }
 
 test "an outline can be drawn and answered by the keys, though not before it has closed" {

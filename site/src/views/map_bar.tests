@@ -1,7 +1,7 @@
 import test_tabs { BrowserTab, css, wait }
 import ../helpers {
-  along_divide, drag_through, drawn, fifth_map, novice, open_culvert, open_drill, parse_points,
-  trace_water,
+  along_divide, drag_through, drawn, fifth_map, novice, open_culvert, open_drill,
+  open_wrongly_picked, parse_points, trace_water,
 }
 import ../rules/geometry { Point }
 import ../rules/ring { encloses }
@@ -107,4 +107,18 @@ test "on a culvert's map, the downpour has a color for the catchment, and the mo
       expect draped[i].x.is_near(800.0 + (point.x - 800.0) * 0.73, 0.1)
     }
   }
+}
+
+test "another view ends the close-up, and the model has the red ring but can't be zoomed" {
+  set_time_limit(2m)
+  tab = open_wrongly_picked()
+  tab.set_reduced_motion(true)
+  tab.click("Zoom in")
+  expect tab.count(css(".zoomed")) == 1 and not tab.is_visible("Zoom in")
+  tab.click("Downpour")
+  expect tab.count(css(".zoomed")) == 0 and tab.is_enabled("Zoom in")
+  tab.click("3D model")
+  expect tab.is_disabled("Zoom in") and tab.count(css(".model .wrong-turn")) == 1
+  expect tab.texts(css(".map-bar small"))
+    == ["Map 1 · the same contours, lifted to 2 times their height"]
 }

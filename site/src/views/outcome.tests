@@ -1,7 +1,7 @@
 import test_tabs { BrowserTab, css }
 import ../helpers {
   along_divide, drag_through, drawn, fifth_map, map, marked, novice, open_culvert, open_drill,
-  trace_uphill, trace_water,
+  open_with, open_wrongly_picked, trace_uphill, trace_water,
 }
 import ../rules/geometry { Point }
 import ../rules/land { Stream }
@@ -248,4 +248,66 @@ test "a line that makes for a saddle is blamed on it before it gets there" {
   expect told_of_line(tab, question, [Point(1000, 771)], :alder)
     == "Your line takes a saddle the wrong way"
   expect tab.has_text(css(".finding"), "44 m along") and tab.count(css("#map .saddle")) == 1
+}
+
+test "a line that's pressed point by point is praised, and is charted beside the water" {
+  set_time_limit(2m)
+  tab = open_with(novice)
+  tab.resize(1280, 800)
+  expect marked(tab, ".drop").distance(Point(516, 396)) < 1.0
+  for place in [Point(571, 409), Point(641, 355), Point(712, 230)] { drag_through(tab, [place]) }
+  tab.click("Let it rain")
+  expect tab.texts(css(".task h2")) == ["That's where the water runs"]
+  expect tab.texts(css(".journey")) == ["The drop runs 285 m to Birch Creek, and falls 84 m."]
+  expect tab.texts(css(".side-view text:not(.figure)")) == ["— Water", "— Your line"]
+}
+
+test "a wrong pick is told where the easiest way there goes wrong, and that way is charted" {
+  set_time_limit(2m)
+  tab = open_wrongly_picked()
+  expect tab.texts(css(".task h2")) == ["It doesn't reach Alder Brook"]
+  expect tab.texts(css(".finding")) == [
+    "Even the easiest way there cuts across the slope at the red ring, 82 m along. The arrow points downhill.",
+  ]
+  expect tab.texts(css(".advice"))
+    == ["Water takes the steepest way down, which crosses every contour at a right angle."]
+  expect tab.texts(css(".side-view text"))
+    == ["525 m", "441 m", "354 m along", "— Water", "— Easiest way"]
+}
+
+test "each fault of an outline has its own words, ring and advice, and sets the next landform" {
+  set_time_limit(2m)
+  (corner, fault, ring, advice, next) = each(
+    (
+      Point(850, 973),
+      "leaves out ground that drains here",
+      Point(950, 973),
+      "A divide never follows a valley",
+      "valleys",
+    ),
+    (
+      Point(1150, 850),
+      "takes in ground that drains elsewhere",
+      Point(1096, 901),
+      "Keep to the crest",
+      "ridges",
+    ),
+    (
+      Point(1020, 800),
+      "doesn't go all the way round",
+      Point(1020, 924),
+      "Follow the divide round the head of the stream",
+      "ridges",
+    ),
+  )
+
+  (tab, culvert) = (open_with(fifth_map), Point(1020, 973))
+  tab.resize(1280, 800)
+  expect marked(tab, ".culvert").distance(culvert) < 1.0
+  drag_through(tab, [culvert, corner, culvert])
+  tab.click("Let it rain")
+  expect tab.texts(css(".task h2")) == ["Your outline {fault}"]
+  expect marked(tab, ".wrong-turn").distance(ring) <= 5.0
+  expect tab.texts(css(".advice"))[0].starts_with(advice)
+  expect tab.texts(css(".forecast")) == ["More {next} next, with 100% shading"]
 }

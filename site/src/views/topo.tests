@@ -1,5 +1,5 @@
 import test_tabs { css }
-import ../helpers { drawn, novice, open_drill, parse_points, place_in }
+import ../helpers { drawn, novice, open_answered, open_drill, parse_points, place_in, practice_at }
 
 with test_tabs
 
@@ -55,4 +55,17 @@ test "the shading is painted afresh for the next map" {
   second = tab.color_at(css(".shading"), 100, 100)
   tab.reload()
   expect second != first and tab.color_at(css(".shading"), 100, 100) == second
+}
+
+test "a summit's height makes way for a practice drop, and comes back for the next one" {
+  set_time_limit(2m)
+  tab = open_answered()
+  tab.resize(1280, 800)
+  expect tab.texts(css(".summit")) == ["584", "533", "565", "520"]
+  practice_at(tab, Point(990, 610))
+  expect tab.texts(css(".summit")) == ["584", "533", "565"]
+  tab.click("Pick the stream instead")
+  tab.click("Cedar Run")
+  practice_at(tab, Point(1100, 860))
+  expect tab.texts(css(".summit")) == ["584", "533", "565", "520"]
 }
