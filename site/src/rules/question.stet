@@ -2,8 +2,8 @@
 // only one that can make one.
 import math { tau }
 import ./geometry { Point, heading, is_in_range }
-import ./land { Course, Land, Stream, is_dry_until_end }
-import ./runoff { descends, path_from }
+import ./land { Land, Stream, is_dry_until_end }
+import ./runoff { descends }
 
 // The radius of the drop's marker, in meters.
 const marker_radius = 14.0
@@ -14,6 +14,9 @@ pub const divide_margin = 30
 // Rain that gets further than this from the model path has taken another way down, so it fell
 // beyond a divide, whichever stream it reaches. It's twice the most that a line may stray.
 const most_parting = 140.0
+
+// Rain from a pen's width away has to keep within this share of a line's leeway.
+pub const pen_share = 0.7
 
 pub type Question {
   pub readonly land: Land,
@@ -86,10 +89,6 @@ pub spec fn stray_limit(drop: Point, point: Point) -> F64 {
   min(35.0 + point.distance(drop) / 6.0, 70.0)
 }
 
-fn beside(drop: Point, east: Int, south: Int) -> Point {
-  drop + Point(F64(east), F64(south)) * 10.0
-}
-
 // Returns none if the drop is off the map or in a stream, reaches none, or is too close to a divide
 // to judge.
 pub fn ask(land: Land, drop: Point) -> Question? {
@@ -108,96 +107,77 @@ pub fn ask(land: Land, drop: Point) -> Question? {
 
   if not (land.ground.depth_inside(drop) > 0.0) { return none }
   run = try land.run_from(drop)
-  if run.path.size < 2 or not rain_around_agrees(land, drop, run, may_stop: false) { return none }
-  Question { land, drop, path: run.path, stream: run.stream }
+  is_fair = run.path.size >= 2
+    and leaves_room_for_a_pen(land, drop, run.path)
+    and rim_is_fair(land, drop, run.path, run.stream)
+    and keeps_clear_of_divides(land, drop, run.path, run.stream)
+
+  if is_fair { Question { land, drop, path: run.path, stream: run.stream } } else { none }
 }
 
-// Whether the rain around a drop takes the same way as its own. With `may_stop`, rain that stops on
-// dry ground only has to take that way as far as it goes.
-pub fn rain_around_agrees(land: Land, drop: Point, run: Course, may_stop: Bool) -> Bool {
-  claim if not may_stop {
-    result
-      == (has_room_for_a_pen(land, drop, run.path)
-        and has_a_fair_rim(land, drop, run.path, run.stream)
-        and is_clear_of_divides(land, drop, run.path, run.stream))
-  }
+// Without this, a line that began a pen's width to one side could be read perfectly and still be
+// marked wrong.
+fn leaves_room_for_a_pen(land: Land, drop: Point, path: [Point]) -> Bool {
+  claim result == has_room_for_a_pen(land, drop, path)
 
-  neighbors_keep_near(land, drop, run.path, run.stream, may_stop)
-    and rim_agrees(land, drop, run.path, run.stream, may_stop)
-    and neighbors_agree(land, drop, run.path, run.stream, may_stop)
+  pen_widths_from(drop).all(start => {
+    land.run_from(start) is some(rain) and keeps_near(rain.path, drop, path, pen_share)
+  })
 }
 
-// With `may_stop`, rain that stops on dry ground counts as bound for the drop's stream.
-fn rain_from(land: Land, start: Point, stream: Stream, may_stop: Bool) -> Course? {
-  claim if not may_stop { identical(result, land.run_from(start)) }
+// She may read the rain from anywhere under the marker, so that from its rim has to be a right
+// answer too.
+fn rim_is_fair(land: Land, drop: Point, path: [Point], stream: Stream) -> Bool {
+  claim result == has_a_fair_rim(land, drop, path, stream)
 
-  if may_stop and land.stops_rain_from(start) {
-    return Course { stream, path: path_from(land.ground, start) }
-  }
-
-  land.run_from(start)
+  rim_around(drop).all(start => {
+    land.run_from(start) is some(rain)
+      and rain.stream == stream
+      and keeps_near(rain.path, drop, path, 1.0)
+  })
 }
 
-fn neighbors_agree(land: Land, drop: Point, path: [Point], stream: Stream, may_stop: Bool) -> Bool {
-  claim if not may_stop { result == is_clear_of_divides(land, drop, path, stream) }
+fn keeps_clear_of_divides(land: Land, drop: Point, path: [Point], stream: Stream) -> Bool {
+  claim result == is_clear_of_divides(land, drop, path, stream)
 
-  reach = divide_margin / 10
-  for east in -reach..reach + 1 {
-    for south in -reach..reach + 1 {
-      rain = rain_from(land, beside(drop, east, south), stream, may_stop) else return false
-      if rain.stream != stream or not takes_same_way(rain.path, path) { return false }
+  grid_around(drop).all(start => {
+    land.run_from(start) is some(rain) and rain.stream == stream and takes_same_way(rain.path, path)
+  })
+}
+
+pub fn pen_widths_from(drop: Point) -> List<Point> {
+  [beside(drop, 1, 0), beside(drop, 0, 1), beside(drop, -1, 0), beside(drop, 0, -1)]
+}
+
+pub fn rim_around(drop: Point) -> List<Point> {
+  List.filled_by(16, bearing => drop + heading(tau * F64(bearing) / 16.0) * marker_radius)
+}
+
+pub fn grid_around(drop: Point) -> List<Point> {
+  // The proof of `keeps_clear_of_divides` needs to know where in the list each point is.
+  claim every east in -3..4 {
+    every south in -3..4 {
+      identical(result[7 * (east + 3) + south + 3], beside(drop, east, south))
     }
   }
 
-  true
+  reach = divide_margin / 10
+  side = 2 * reach + 1
+  List.filled_by(side * side, i => beside(drop, i / side - reach, i % side - reach))
 }
 
-fn takes_same_way(rain: [Point], path: [Point]) -> Bool {
+fn beside(drop: Point, east: Int, south: Int) -> Point {
+  drop + Point(F64(east), F64(south)) * 10.0
+}
+
+pub fn takes_same_way(rain: [Point], path: [Point]) -> Bool {
   claim result == never_parts(rain, path)
 
   rain.all(point => path.any(water => point.distance(water) <= most_parting))
 }
 
-// How far from the model path this point of a line may be. Small errors add up, so there's more
-// room further from the drop.
-pub fn leeway_at(drop: Point, point: Point) -> F64 { min(35.0 + point.distance(drop) / 6.0, 70.0) }
-
-// The four nearest neighbors have to keep well inside a line's leeway. Otherwise a line that began
-// a pen's width to one side could be read perfectly and still be marked wrong.
-fn neighbors_keep_near(
-  land: Land,
-  drop: Point,
-  path: [Point],
-  stream: Stream,
-  may_stop: Bool,
-) -> Bool {
-  claim if not may_stop { result == has_room_for_a_pen(land, drop, path) }
-
-  for (east, south) in [(1, 0), (0, 1), (-1, 0), (0, -1)] {
-    other = rain_from(land, beside(drop, east, south), stream, may_stop) else return false
-    if not keeps_near(other.path, drop, path, 0.7) { return false }
-  }
-
-  true
-}
-
-// She may read the rain from anywhere under the marker, so that from its rim has to be a right
-// answer too.
-fn rim_agrees(land: Land, drop: Point, path: [Point], stream: Stream, may_stop: Bool) -> Bool {
-  claim if not may_stop { result == has_a_fair_rim(land, drop, path, stream) }
-
-  for bearing in 0..16 {
-    start = drop + heading(tau * F64(bearing) / 16.0) * marker_radius
-    prove identical(start, compass_point(drop, bearing))
-    rain = rain_from(land, start, stream, may_stop) else return false
-    if rain.stream != stream or not keeps_near(rain.path, drop, path, 1.0) { return false }
-  }
-
-  true
-}
-
 // Whether the rain keeps within this share of a line's leeway.
-fn keeps_near(rain: [Point], drop: Point, path: [Point], share: F64) -> Bool {
+pub fn keeps_near(rain: [Point], drop: Point, path: [Point], share: F64) -> Bool {
   claim result == keeps_inside(rain, drop, path, share)
 
   rain.all(point => {
@@ -205,3 +185,7 @@ fn keeps_near(rain: [Point], drop: Point, path: [Point], share: F64) -> Bool {
     path.any(water => point.distance(water) <= limit)
   })
 }
+
+// How far from the model path this point of a line may be. Small errors add up, so there's more
+// room further from the drop.
+pub fn leeway_at(drop: Point, point: Point) -> F64 { min(35.0 + point.distance(drop) / 6.0, 70.0) }
