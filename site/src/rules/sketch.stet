@@ -57,16 +57,17 @@ pub fn Sketch.new(puzzle: Puzzle) -> Sketch {
 pub fn Sketch.tip(self) -> Point { @line[@line.size - 1] }
 pub fn Sketch.is_blank(self) -> Bool { @line.size == 1 }
 
-// The stream that a drop's path has come to.
-pub fn Sketch.reached(self) -> Stream? {
-  if @puzzle is :drop(question) { question.land.stream_at(@tip()) } else { none }
+// The stream that would stop the line at a place. No stream stops an outline.
+pub fn Sketch.stream_at(self, place: Point) -> Stream? {
+  if @puzzle is :drop(question) { question.land.stream_at(place) } else { none }
 }
 
-// Whether a line would be stopped by a stream anywhere between the two places. An outline never is.
+// The stream that a drop's line has come to.
+pub fn Sketch.reached(self) -> Stream? { @stream_at(@tip()) }
+
+// Whether a stream would stop the line anywhere on its way from one place to another.
 pub fn Sketch.meets_stream(self, from: Point, to: Point) -> Bool {
-  @puzzle is :drop(question)
-    and steps_between(from, to, point_spacing)
-      .any(step => question.land.stream_at(step) is not none)
+  steps_between(from, to, point_spacing).any(step => @stream_at(step) is not none)
 }
 
 // The line as she sees it. A closed outline runs on straight to its culvert.

@@ -24,12 +24,9 @@
 .layers > :global(.shading) { transition: opacity 1.2s }
 
 /* On their own layers, her line and the rain can change without the contours being painted again. */
-#map, .overlay { will-change: opacity }
+.layers > :global(#map), .overlay { will-change: opacity }
 
-.board:has(#map:focus-visible) { outline: 3px solid var(--primary); outline-offset: 2px }
-#map { outline: none }
-#map.drawing { cursor: crosshair; touch-action: none }
-#map.placing { cursor: crosshair }
+.board:has(:global(#map:focus-visible)) { outline: 3px solid var(--primary); outline-offset: 2px }
 
 .pen-line { fill: none; stroke: var(--ink); stroke-width: calc(6px * var(--boost)) }
 .pen-tip { fill: white; stroke: var(--ink); stroke-width: calc(4px * var(--boost)) }
@@ -47,7 +44,7 @@
 .crosshair .casing { stroke: white; stroke-width: 10 }
 
 /* It's only for the keys. To anyone else, it would look like the old marker. */
-#map:not(:focus-visible) .crosshair:not(.moved) { visibility: hidden }
+:global(#map:not(:focus-visible)) .crosshair:not(.moved) { visibility: hidden }
 
 .wall { fill: white; scale: var(--boost) }
 .wall rect { fill: var(--ink); stroke: white; stroke-width: 3 }
