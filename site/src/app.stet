@@ -36,9 +36,10 @@ view Page() {
   <div
     class="page"
     on.mount={presses.screen_clicks(element)}
-    on.pointerdown={_ = presses.admit_press(event)}
+    on.pointerdown={presses.note_press(event)}
     on.keydown={
-      if not presses.admit_key(event) { return }
+      presses.note_key(event)
+      if not presses.key_counts(event) { return }
       if @listener.press(event, keys.commands) is some(shortcut) { keys.run(shortcut) }
     }
   >

@@ -1,5 +1,9 @@
 // Keeps input that was made before a map appeared from counting as her answer to it. Dealing holds
 // the page up, so such input arrives late, and only its own time tells it apart.
+//
+// The page notes every press and key here, since any of them may end in a click or a shortcut. The
+// map acts on a press or a key as it goes down, and hears it before the page does. So the map asks
+// for itself whether that counts, and gets the same answer before it's noted as after.
 import browser
 import ./rules/geometry { Point }
 
@@ -23,14 +27,14 @@ var held: Press? = none
 var last_blind: Press? = none
 
 // Whether the key that's down was pressed on this map. Its repeats go by that.
-var key_counts = false
+var held_key_counts = false
 
 task first_map { expect_map() }
 
 pub action expect_map() {
   restart if running
 
-  (@appeared_at, @last_blind, @key_counts) = (none, @held, false)
+  (@appeared_at, @last_blind, @held_key_counts) = (none, @held, false)
 
   // The first frame paints the map, so it's there once the second begins.
   _ = await Window.next_frame()
@@ -43,20 +47,27 @@ fn counts(press: Press) -> Bool {
   had_appeared_by(press.time) and not (@last_blind is some(first) and press.repeats(first))
 }
 
-// Notes a pointer going down, and returns whether that counts. It may be given one event twice.
-pub fn admit_press(event: PointerEvent) -> Bool {
+fn press_of(event: PointerEvent) -> Press {
   place = Point(event.client_x, event.client_y)
-  press = Press { time: event.time_stamp, place, is_finger: event.touch }
-  @held = press
-  if not had_appeared_by(press.time) { @last_blind = press }
-  counts(press)
+  Press { time: event.time_stamp, place, is_finger: event.touch }
 }
 
-// The same for a key. One that doesn't count is also kept from pressing a button.
-pub fn admit_key(event: KeyEvent) -> Bool {
-  if not event.repeat { @key_counts = had_appeared_by(event.time_stamp) }
-  if not @key_counts { event.prevent_default() }
-  @key_counts
+pub fn press_counts(event: PointerEvent) -> Bool { counts(press_of(event)) }
+
+pub fn key_counts(event: KeyEvent) -> Bool {
+  if event.repeat { @held_key_counts } else { had_appeared_by(event.time_stamp) }
+}
+
+pub fn note_press(event: PointerEvent) {
+  press = press_of(event)
+  @held = press
+  if not had_appeared_by(press.time) { @last_blind = press }
+}
+
+// A key that doesn't count is also kept from pressing a button.
+pub fn note_key(event: KeyEvent) {
+  @held_key_counts = key_counts(event)
+  if not @held_key_counts { event.prevent_default() }
 }
 
 // Stops a click anywhere in the element, before any handler hears it, unless its press counts. A

@@ -54,7 +54,7 @@ pub view Surface(children: view()) {
     class.drawing={drill.is_drawing}
     class.placing={drill.is_placing}
     on.pointerdown={
-      if not presses.admit_press(event) { return }
+      if not presses.press_counts(event) { return }
       if drill.is_placing { place_by_mouse(event) } else { take_pen(event) }
     }
     on.pointermove={move_pen(event)}
@@ -64,7 +64,7 @@ pub view Surface(children: view()) {
     }
     on.pointercancel={release_pen(event)}
     on.keydown={
-      if presses.admit_key(event) and (drill.is_drawing or drill.is_placing) { nudge(event) }
+      if presses.key_counts(event) and (drill.is_drawing or drill.is_placing) { nudge(event) }
     }
     on.keydown.enter={place_by_key(event)}
   >
