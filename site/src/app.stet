@@ -10,8 +10,8 @@ import ./views/board { Board }
 import ./views/guide { Guide }
 import ./views/map_bar { MapBar }
 import ./views/onward { Onward }
-import ./views/outcome { Outcome }
 import ./views/skills { Skills }
+import ./views/verdict { VerdictReport }
 
 // Her progress is erased only after she has agreed to that.
 claim before drill.start_over() { dialog.confirm returned true }
@@ -61,7 +61,7 @@ view Page() {
             <p class="badge warning practice">"Practice: this doesn't count"</p>
           }
           if drill.verdict is some(verdict) {
-            <Outcome answer={verdict}/>
+            <VerdictReport verdict={verdict}/>
           } else if drill.placing is some(placing) {
             <AskingWhere refusal={placing.refusal}/>
           } else {

@@ -9,7 +9,7 @@ import ./rules/question { ask }
 import ./rules/refusal { Refusal, why_refused }
 import ./rules/round { deal }
 import ./rules/sketch { Sketch }
-import ./rules/verdict { Answer, Task, answer_drawn, judge_pick }
+import ./rules/verdict { Task, Verdict, judge_pick, judge_sketch }
 import ./rules/zoom
 
 fn beginner() -> Progress { Progress { seed: u32(Random.below(1_000_000_000)) } }
@@ -28,7 +28,7 @@ pub var round = deal(@progress)
 pub var puzzle = @round.puzzle
 pub var sketch = Sketch(@puzzle)
 pub var answering_by: Task = @round.task
-pub var verdict: Answer? = none
+pub var verdict: Verdict? = none
 
 // What her answer to the round's own puzzle was worth. Any answer after that one is practice.
 pub var mark: Mark? = none
@@ -169,7 +169,7 @@ pub fn clear() {
   lift_pen()
 }
 
-pub fn submit_line() { settle(answer_drawn(@sketch) else return) }
+pub fn submit_line() { settle(judge_sketch(@sketch) else return) }
 
 pub fn pick(stream: Stream) {
   :drop(question) = @puzzle else return
@@ -177,10 +177,10 @@ pub fn pick(stream: Stream) {
 }
 
 // Each drop or culvert takes one answer, and only the first on a map counts.
-fn settle(take outcome: Answer) {
+fn settle(take verdict: Verdict) {
   if not @is_asking { return }
-  worth = @round.mark(outcome.task(), outcome.misread())
-  @verdict = outcome
+  worth = @round.mark(verdict.task(), verdict.misread())
+  @verdict = verdict
   follow_subject()
   if not @is_practice { record(worth) }
 }

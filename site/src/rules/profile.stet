@@ -2,7 +2,7 @@
 import ./geometry { Point, distances_along, length_of }
 import ./ground { Ground }
 import ./question { Question }
-import ./verdict { Verdict }
+import ./verdict { DropVerdict }
 
 // The lines are scaled to fill a chart, whose top is `highest` and whose right edge is `length`.
 pub data Profile {
@@ -14,7 +14,7 @@ pub data Profile {
   length: F64,
 }
 
-pub fn profile_of(question: Question, verdict: Verdict, chart: Point) -> Profile {
+pub fn profile_of(question: Question, verdict: DropVerdict, chart: Point) -> Profile {
   // A line that wanders on for long is cut short, so that it doesn't squash the part that matters.
   judged = verdict.line[..verdict.wrong_turn.map(turn => turn.at + 1) else verdict.line.size]
   limit = 1.25 * max(length_of(question.path), length_of(judged))

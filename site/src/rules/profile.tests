@@ -5,7 +5,7 @@ import ./samples { line_through, roof }
 test "a line that climbs rises above the drop, while the water only falls" {
   question = ask(roof(), Point(700, 300)) else panic("the drop is fair")
   line = line_through([question.drop, Point(660, 270), Point(885, 270)])
-  verdict = Verdict {
+  verdict = DropVerdict {
     task: :draw,
     line,
     reached: :birch,

@@ -8,7 +8,7 @@ import ./progress { Skill }
 import ./runoff { path_from }
 import ./samples { culvert_of, outline_through, question_of }
 import ./sketch { Sketch }
-import ./verdict { Verdict, judge_outline, judge_pick, judge_sketch }
+import ./verdict { DropVerdict, judge_drop_sketch, judge_outline_sketch, judge_pick }
 import ./wording
 
 test "each landform's extras go to its own part of the recipe" {
@@ -94,7 +94,7 @@ test "a dealt question is fair" {
     expect question.land.run_from(nearby)?.stream == question.stream
   }
 
-  verdict = judge_sketch(shaky_tracing(question)) else panic("it reaches a stream")
+  verdict = judge_drop_sketch(shaky_tracing(question)) else panic("it reaches a stream")
   expect verdict.wrong_turn is none
   for course in question.land.courses {
     is_blamed = judge_pick(question, course.stream).misread() is not none
@@ -162,7 +162,7 @@ test "a drop whose neighbors all take its way down is asked, and tracing the wat
   question = question_of(deal(Progress { seed: u32(seed) }))
   expect question.drop.distance(drop) < 1.0 and question.stream == stream
   expect widest_parting(question).round() == parting
-  verdict = judge_sketch(shaky_tracing(question)) else panic("it reaches a stream")
+  verdict = judge_drop_sketch(shaky_tracing(question)) else panic("it reaches a stream")
   expect verdict.wrong_turn is none
 }
 
@@ -262,19 +262,19 @@ test "every landform gets a culvert, whose divide passes when it's traced with a
 
   shaky = List.filled_by(divide.size, i => divide[i] + heading(F64(i) / 3.0) * 6.0)
   for corners in [divide, divide.reversed(), shaky, shaky.reversed()] {
-    appraisal = judge_outline(outline_through(culvert, corners)) else panic("it closes")
-    expect appraisal.slip is none
+    verdict = judge_outline_sketch(outline_through(culvert, corners)) else panic("it closes")
+    expect verdict.slip is none
   }
 }
 
 // The verdicts against straight lines in 72 directions, and against each wrong pick.
-fn wrong_answers(question: Question) -> List<Verdict> {
+fn wrong_answers(question: Question) -> List<DropVerdict> {
   var verdicts = question.land.courses.map(course => judge_pick(question, course.stream))
   for bearing in 0..72 {
     end = question.drop + heading(tau * F64(bearing) / 72.0) * 300.0
     line = [question.drop] + steps_between(question.drop, end, 5.0)
     wrong_turn = first_wrong_turn(question, line)
-    verdicts.push(Verdict { task: :draw, line, reached: question.stream, wrong_turn })
+    verdicts.push(DropVerdict { task: :draw, line, reached: question.stream, wrong_turn })
   }
 
   verdicts.filter(verdict => verdict.wrong_turn is not none)
@@ -287,8 +287,8 @@ test "a verdict that doesn't blame a saddle says that a line climbs exactly if i
     question = question_of(sample_round(seed))
     for verdict in wrong_answers(question) {
       if verdict.misread() == :saddle { continue }
-      finding = wording.finding(question, verdict) else panic("it's wrong")
-      said = wording.heading(:drop(question, verdict)) + finding
+      finding = wording.drop_finding(question, verdict) else panic("it's wrong")
+      said = wording.headline(:drop(question, verdict)) + finding
       expect said.contains("climbs") == said.contains("has risen")
       if said.contains("climbs out of a valley") { out_of_valleys.add(verdict.task) }
     }

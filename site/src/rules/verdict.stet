@@ -1,4 +1,4 @@
-// The outcome of an attempt, whether it was drawn, picked or outlined.
+// The verdict on her answer, for a drop that she drew or picked, or for an outline.
 import ./culvert { Culvert }
 import ./detour { easiest_way, leads_to }
 import ./geometry { Point }
@@ -11,17 +11,17 @@ import ./sketch { Sketch }
 
 pub type Task = draw | pick
 
-pub data Verdict { task: Task, line: List<Point>, reached: Stream, wrong_turn: WrongTurn? }
+pub data DropVerdict { task: Task, line: List<Point>, reached: Stream, wrong_turn: WrongTurn? }
 
 // The one landform that the attempt is blamed on, or none if it was right.
-pub fn Verdict.misread(self) -> Landform? {
+pub fn DropVerdict.misread(self) -> Landform? {
   claim if @wrong_turn is some(turn) { result == turn.fault.landform } else { result is none }
 
   @wrong_turn.map(turn => turn.fault.landform)
 }
 
 // A line that hasn't reached a stream isn't an answer yet.
-pub fn judge_sketch(sketch: Sketch) -> Verdict? {
+pub fn judge_drop_sketch(sketch: Sketch) -> DropVerdict? {
   claim (result is not none) == (sketch.puzzle is :drop(_) and sketch.is_finished)
   claim if result is some(verdict) and sketch.puzzle is :drop(question) {
     verdict.wrong_turn == first_wrong_turn(question, sketch.line)
@@ -41,10 +41,10 @@ pub fn judge_sketch(sketch: Sketch) -> Verdict? {
   :drop(asked) = sketch.puzzle else return none
   reached = try sketch.reached()
   wrong_turn = first_wrong_turn(asked, sketch.line)
-  Verdict { task: :draw, line: sketch.line, reached, wrong_turn }
+  DropVerdict { task: :draw, line: sketch.line, reached, wrong_turn }
 }
 
-pub fn judge_pick(question: Question, stream: Stream) -> Verdict {
+pub fn judge_pick(question: Question, stream: Stream) -> DropVerdict {
   claim (result.wrong_turn is none) == (stream == question.stream)
   claim result.task == :pick and result.reached == stream
 
@@ -55,61 +55,61 @@ pub fn judge_pick(question: Question, stream: Stream) -> Verdict {
   }
 
   if stream == question.stream {
-    return Verdict { task: :pick, line: [], reached: stream, wrong_turn: none }
+    return DropVerdict { task: :pick, line: [], reached: stream, wrong_turn: none }
   }
 
   line = easiest_way(question.land, question.drop, stream)
-  Verdict { task: :pick, line, reached: stream, wrong_turn: first_wrong_turn(question, line) }
+  DropVerdict { task: :pick, line, reached: stream, wrong_turn: first_wrong_turn(question, line) }
 }
 
-// The outcome of an outline. Its line includes the straight run back to the culvert.
-pub data Appraisal { line: List<Point>, slip: Slip? }
+// Its line includes the straight run back to the culvert.
+pub data OutlineVerdict { line: List<Point>, slip: Slip? }
 
 // An outline that hasn't closed isn't an answer yet.
-pub fn judge_outline(sketch: Sketch) -> Appraisal? {
+pub fn judge_outline_sketch(sketch: Sketch) -> OutlineVerdict? {
   claim (result is not none)
     == (sketch.puzzle is :culvert(culvert)
       and closes_at(culvert.place(), sketch.line, sketch.line.size - 1))
 
-  claim if result is some(appraisal) and sketch.puzzle is :culvert(culvert) {
-    appraisal.slip == first_slip(culvert.land(), culvert.divide, sketch.line)
-      and (appraisal.slip is none)
+  claim if result is some(verdict) and sketch.puzzle is :culvert(culvert) {
+    verdict.slip == first_slip(culvert.land(), culvert.divide, sketch.line)
+      and (verdict.slip is none)
         == is_good_outline(culvert.land().ground, culvert.divide, sketch.line)
-      and identical(appraisal.line[..sketch.line.size], sketch.line[..])
+      and identical(verdict.line[..sketch.line.size], sketch.line[..])
   }
 
   :culvert(asked) = sketch.puzzle else return none
   if not sketch.is_finished { return none }
-  Appraisal { line: sketch.shown(), slip: first_slip(asked.land(), asked.divide, sketch.line) }
+  OutlineVerdict { line: sketch.shown(), slip: first_slip(asked.land(), asked.divide, sketch.line) }
 }
 
 // A verdict of either kind, together with what was asked.
-pub type Answer = drop(Question, Verdict) | culvert(Culvert, Appraisal)
+pub type Verdict = drop(Question, DropVerdict) | culvert(Culvert, OutlineVerdict)
 
-pub fn answer_drawn(sketch: Sketch) -> Answer? {
+pub fn judge_sketch(sketch: Sketch) -> Verdict? {
   claim (result is not none) == sketch.is_finished
 
   match sketch.puzzle {
-    :drop(question) => :drop(question, try judge_sketch(sketch))
-    :culvert(culvert) => :culvert(culvert, try judge_outline(sketch))
+    :drop(question) => :drop(question, try judge_drop_sketch(sketch))
+    :culvert(culvert) => :culvert(culvert, try judge_outline_sketch(sketch))
   }
 }
 
-pub fn Answer.task(self) -> Task {
+pub fn Verdict.task(self) -> Task {
   if self is :drop(_, verdict) { verdict.task } else { :draw }
 }
 
-pub fn Answer.misread(self) -> Landform? {
+pub fn Verdict.misread(self) -> Landform? {
   match self {
     :drop(_, verdict) => verdict.misread()
-    :culvert(_, appraisal) => appraisal.slip?.landform
+    :culvert(_, verdict) => verdict.slip?.landform
   }
 }
 
 // Where the red ring goes, if she went wrong.
-pub fn Answer.ringed(self) -> Point? {
+pub fn Verdict.ringed(self) -> Point? {
   match self {
     :drop(_, verdict) => verdict.wrong_turn.map(turn => verdict.line[turn.at])
-    :culvert(_, appraisal) => appraisal.slip.map(slip => appraisal.line[slip.at])
+    :culvert(_, verdict) => verdict.slip.map(slip => verdict.line[slip.at])
   }
 }

@@ -21,9 +21,9 @@ test "a line is judged once it reaches a stream, and the right stream doesn't ex
   question = ask(roof(), Point(750, 300)) else panic("the drop is fair")
   var sketch = Sketch(:drop(question))
   sketch.draw_to(Point(680, 250))
-  expect judge_sketch(sketch) is none
+  expect judge_drop_sketch(sketch) is none
   sketch.draw_to(Point(900, 370))
-  verdict = judge_sketch(sketch) else panic("the line is finished")
+  verdict = judge_drop_sketch(sketch) else panic("the line is finished")
   expect verdict.reached == question.stream and verdict.wrong_turn?.fault == :climbs_hill
 }
 
@@ -31,24 +31,24 @@ test "a line that follows a ridge and then runs down correctly counts against ri
   question = ask(roof(), Point(535, 300)) else panic("the drop is fair")
   var sketch = Sketch(:drop(question))
   for corner in [Point(510, 600), Point(900, 795)] { sketch.draw_to(corner) }
-  expect judge_sketch(sketch)?.misread() == :ridge
+  expect judge_drop_sketch(sketch)?.misread() == :ridge
 }
 
-fn appraised(culvert: Culvert, corners: [Point]) -> Appraisal {
-  judge_outline(outline_through(culvert, corners)) else panic("it closes")
+fn judged_outline(culvert: Culvert, corners: [Point]) -> OutlineVerdict {
+  judge_outline_sketch(outline_through(culvert, corners)) else panic("it closes")
 }
 
-fn is_ringed(appraisal: Appraisal, flaw: Flaw, ring: Point, landform: Landform) -> Bool {
-  slip = appraisal.slip else return false
-  slip.flaw == flaw and slip.landform == landform and appraisal.line[slip.at].distance(ring) < 15.0
+fn is_ringed(verdict: OutlineVerdict, flaw: Flaw, ring: Point, landform: Landform) -> Bool {
+  slip = verdict.slip else return false
+  slip.flaw == flaw and slip.landform == landform and verdict.line[slip.at].distance(ring) < 15.0
 }
 
 test "a rough outline passes either way round, and so does the divide itself" {
   set_time_limit(2m)
   culvert = alder_culvert()
   for corners in [round_alder, culvert.divide] {
-    expect appraised(culvert, corners).slip is none
-    expect appraised(culvert, corners.reversed()).slip is none
+    expect judged_outline(culvert, corners).slip is none
+    expect judged_outline(culvert, corners.reversed()).slip is none
   }
 }
 
@@ -57,19 +57,24 @@ test "an outline is blamed on the landform at its first wrong turn" {
   culvert = alder_culvert()
   bulge = [Point(720, 470), Point(1050, 580), Point(940, 600)]
   bulging = round_alder[..3] + bulge + round_alder[4..]
-  expect is_ringed(appraised(culvert, bulging), :takes_in, Point(720, 520), :saddle)
-  expect is_ringed(appraised(culvert, bulging.reversed()), :takes_in, Point(997, 590), :hill)
+  expect is_ringed(judged_outline(culvert, bulging), :takes_in, Point(720, 520), :saddle)
+  expect is_ringed(judged_outline(culvert, bulging.reversed()), :takes_in, Point(997, 590), :hill)
 
   off_the_spur = round_alder[..1] + [Point(380, 740)] + round_alder[1..]
-  expect is_ringed(appraised(culvert, off_the_spur), :takes_in, Point(450, 740), :ridge)
+  expect is_ringed(judged_outline(culvert, off_the_spur), :takes_in, Point(450, 740), :ridge)
 
   up_the_stream = [Point(687, 803)] + round_alder[2..]
-  expect is_ringed(appraised(culvert, up_the_stream), :leaves_out, Point(651, 829), :valley)
+  expect is_ringed(judged_outline(culvert, up_the_stream), :leaves_out, Point(651, 829), :valley)
 }
 
 test "an outline that only goes out and back is ringed where it closed, if it does close" {
   set_time_limit(2m)
   culvert = alder_culvert()
-  expect is_ringed(appraised(culvert, [Point(500, 740)]), :stops_short, Point(573, 823), :ridge)
-  expect judge_outline(outline_through(culvert, [Point(550, 800)])) is none
+  expect is_ringed(
+    judged_outline(culvert, [Point(500, 740)]),
+    :stops_short,
+    Point(573, 823),
+    :ridge,
+  )
+  expect judge_outline_sketch(outline_through(culvert, [Point(550, 800)])) is none
 }

@@ -10,7 +10,7 @@ import ./progress { Progress, Skill, shading_percent }
 import ./question { Question }
 import ./refusal { Refusal }
 import ./ring { hectares_in }
-import ./verdict { Answer, Appraisal, Verdict }
+import ./verdict { DropVerdict, OutlineVerdict, Verdict }
 
 table fault_phrase(fault: Fault) -> Str {
   :climbs_hill    => "climbs a hillside"
@@ -23,10 +23,10 @@ table fault_phrase(fault: Fault) -> Str {
   :cuts_across    => "cuts across the slope"
 }
 
-pub table advice(fault: Fault) -> Str {
+pub table drop_advice(fault: Fault) -> Str {
   :climbs_hill    => "Find two numbered contours, or a summit, to see which way is down."
   :climbs_valley  => "In a valley the contours make Vs that point uphill. Water leaves by the open end."
-  :climbs_out     => advice(:climbs_valley)
+  :climbs_out     => drop_advice(:climbs_valley)
   :climbs_ridge   => "A ridge can look like a valley, but its bends point downhill. Check the numbers."
   :follows_ridge  => "The ground falls away on both sides there, so water slides off to the nearer one."
   :crosses_saddle => "A saddle is a dip in a divide, dashed here in purple. Water keeps to its own side."
@@ -40,17 +40,14 @@ table flaw_phrase(flaw: Flaw) -> Str {
   :stops_short => "doesn't go all the way round"
 }
 
-pub fn heading(answer: Answer) -> Text {
-  match answer {
-    :drop(_, verdict) => headline(verdict)
-    :culvert(_, appraisal) => {
-      slip = appraisal.slip else return "That's the ground that drains here"
-      "Your outline {flaw_phrase(slip.flaw)}"
-    }
+pub fn headline(verdict: Verdict) -> Text {
+  match verdict {
+    :drop(_, drop_verdict) => drop_headline(drop_verdict)
+    :culvert(_, outline_verdict) => outline_headline(outline_verdict)
   }
 }
 
-fn headline(verdict: Verdict) -> Text {
+fn drop_headline(verdict: DropVerdict) -> Text {
   turn = verdict.wrong_turn else return "That's where the water runs"
   match verdict.task {
     :draw => "Your line {fault_phrase(turn.fault)}"
@@ -58,8 +55,13 @@ fn headline(verdict: Verdict) -> Text {
   }
 }
 
-// Where the attempt first went wrong, if it did.
-pub fn finding(question: Question, verdict: Verdict) -> Text? {
+fn outline_headline(verdict: OutlineVerdict) -> Text {
+  slip = verdict.slip else return "That's the ground that drains here"
+  "Your outline {flaw_phrase(slip.flaw)}"
+}
+
+// Where her answer for a drop first went wrong, if it did.
+pub fn drop_finding(question: Question, verdict: DropVerdict) -> Text? {
   turn = try verdict.wrong_turn
   so_far = verdict.line[..turn.at + 1]
   ground = question.land.ground
@@ -95,14 +97,14 @@ pub fn refusal(reason: Refusal) -> Text {
 }
 
 // Where the outline first went wrong, if it did.
-pub fn outline_finding(culvert: Culvert, appraisal: Appraisal) -> Text? {
-  slip = try appraisal.slip
+pub fn outline_finding(culvert: Culvert, verdict: OutlineVerdict) -> Text? {
+  slip = try verdict.slip
   if slip.flaw == :stops_short {
     return "It closed at the red ring, with ground still left out."
   }
 
-  along = length_of(appraisal.line[..slip.at + 1])
-  rain = "Rain from there, drawn in blue, {fate_of_rain(culvert, appraisal.line[slip.at])}."
+  along = length_of(verdict.line[..slip.at + 1])
+  rain = "Rain from there, drawn in blue, {fate_of_rain(culvert, verdict.line[slip.at])}."
   "Its first wrong turn is at the red ring, {along.to_fixed(0)} m along. {rain}"
 }
 
@@ -128,9 +130,9 @@ table divide_advice(landform: Landform) -> Str {
   :saddle => "A divide crosses a saddle from one top to the other, and never turns down its sides."
 }
 
-pub fn areas(culvert: Culvert, appraisal: Appraisal) -> Text {
+pub fn areas(culvert: Culvert, verdict: OutlineVerdict) -> Text {
   ground = culvert.land().ground
-  (hers, drained) = (hectares(ground, appraisal.line), hectares(ground, culvert.divide))
+  (hers, drained) = (hectares(ground, verdict.line), hectares(ground, culvert.divide))
   "Your outline encloses {hers}. The tinted catchment covers {drained}, inside its purple divide."
 }
 

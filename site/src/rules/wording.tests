@@ -2,7 +2,7 @@ import ./geometry { Point }
 import ./judge { WrongTurn, first_wrong_turn, wrong_stretch }
 import ./question { ask }
 import ./samples { alder_culvert, line_through, outline_through, roof, round_alder }
-import ./verdict { judge_outline }
+import ./verdict { judge_outline_sketch }
 
 test "the figures in a verdict match the ground" {
   question = ask(roof(), Point(700, 300)) else panic("the drop is fair")
@@ -13,22 +13,22 @@ test "the figures in a verdict match the ground" {
   // This goes 50 m down, and then back up at 0.22, so it passes 5 m of climb after 25 m more.
   line = line_through([question.drop, Point(740, 330), question.drop])
   turn = first_wrong_turn(question, line) else panic("it climbs")
-  verdict = Verdict { task: :draw, line, reached: :birch, wrong_turn: turn }
-  expect headline(verdict) == "Your line climbs a hillside"
-  expect finding(question, verdict)
+  verdict = DropVerdict { task: :draw, line, reached: :birch, wrong_turn: turn }
+  expect drop_headline(verdict) == "Your line climbs a hillside"
+  expect drop_finding(question, verdict)
     == "Its first wrong turn is at the red ring, 75 m along, where it has risen 6 m."
   expect wrong_stretch(question, line, turn) == line_through([Point(740, 330), Point(720, 315)])
 }
 
 fn told_and_counted(fault: Fault) -> (Text, Landform?) {
-  verdict = Verdict {
+  verdict = DropVerdict {
     task: :draw,
     line: [Point(0, 0)],
     reached: :birch,
     wrong_turn: WrongTurn { at: 0, fault },
   }
 
-  (headline(verdict), verdict.misread())
+  (drop_headline(verdict), verdict.misread())
 }
 
 test told_and_counted {
@@ -42,11 +42,11 @@ test told_and_counted {
   :cuts_across    => ("Your line cuts across the slope", :hill)
 }
 
-// The heading, the finding and the areas.
+// The headline, the finding and the areas.
 fn told_of(culvert: Culvert, corners: [Point]) -> (Text, Text, Text) {
-  appraisal = judge_outline(outline_through(culvert, corners)) else panic("it closes")
-  finding = outline_finding(culvert, appraisal) else ""
-  (heading(:culvert(culvert, appraisal)), finding, areas(culvert, appraisal))
+  verdict = judge_outline_sketch(outline_through(culvert, corners)) else panic("it closes")
+  finding = outline_finding(culvert, verdict) else ""
+  (headline(:culvert(culvert, verdict)), finding, areas(culvert, verdict))
 }
 
 test "an outline is told what's wrong with it, where the rain runs from its ring, and both areas" {

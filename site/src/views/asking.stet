@@ -30,7 +30,7 @@ view AskingOfDrop() {
   match drill.answering_by {
     :draw => {
       <h2>"Where does this raindrop run?"</h2>
-      <PathStatus/>
+      <DropStatus/>
       <DrawingControls/>
     }
     :pick => {
@@ -67,7 +67,7 @@ view StreamChoices() {
   </div>
 }
 
-view PathStatus() {
+view DropStatus() {
   <p role="status">
     if drill.sketch.reached() is some(stream) {
       "Your line reaches {stream.title}. Let it rain, and see whether the water agrees."

@@ -5,17 +5,17 @@ import ../rules/land { Land }
 import ../rules/terrain { map_size }
 import ../rules/zoom
 import ./model { Model }
-import ./outcome { CatchmentLines, OutcomeLines, Tint }
 import ./rainfall { Rainfall }
 import ./shading { Shading }
 import ./surface { Surface }
 import ./svg
 import ./topo { Topo }
+import ./verdict { CatchmentLines, Tint, VerdictLines }
 
 pub view Board() {
   <div class="board">
     if drill.lens == :model and drill.verdict is some(verdict) {
-      <Model puzzle={drill.puzzle} answer={verdict}/>
+      <Model puzzle={drill.puzzle} verdict={verdict}/>
     } else {
       <FlatMap key={drill.rounds_started}/>
     }
@@ -41,15 +41,15 @@ view FlatMap() {
       <svg class="overlay" viewBox="0 0 {map_size.x} {map_size.y}" aria-hidden="true">
         if drill.verdict is some(:culvert(culvert, _)) { <Tint culvert={culvert}/> }
         if drill.lens == :storm { <Rainfall puzzle={@puzzle}/> }
-        if drill.verdict is some(:culvert(culvert, appraisal)) {
-          <CatchmentLines culvert={culvert} appraisal={appraisal}/>
+        if drill.verdict is some(:culvert(culvert, verdict)) {
+          <CatchmentLines culvert={culvert} verdict={verdict}/>
         }
       </svg>
     </Topo>
     <Surface>
       if drill.is_drawing { <PenLine/> }
       if drill.is_picking { <StreamTargets land={@puzzle.land()}/> }
-      if drill.verdict is some(verdict) { <OutcomeLines answer={verdict}/> }
+      if drill.verdict is some(verdict) { <VerdictLines verdict={verdict}/> }
       if drill.placing is some(placing) {
         <Crosshair place={placing.pointer} has_moved={placing.pointer != @puzzle.start()}/>
       } else {

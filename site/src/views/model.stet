@@ -8,12 +8,12 @@ import ../rules/puzzle { Puzzle }
 import ../rules/relief { tint }
 import ../rules/smoothing { smoothed }
 import ../rules/terrain { map_size }
-import ../rules/verdict { Answer }
+import ../rules/verdict { Verdict }
 import ./svg
 
 const rising_ms = 1400.0
 
-pub view Model(puzzle: Puzzle, answer: Answer) {
+pub view Model(puzzle: Puzzle, verdict: Verdict) {
   var turn_degrees = -20.0
   var raised = 0.0
   live middle = (puzzle.land().ground.lowest() + puzzle.land().ground.highest()) / 2.0
@@ -44,7 +44,7 @@ pub view Model(puzzle: Puzzle, answer: Answer) {
     on.pointermove={drag(event)}
   >
     <Layers contours={puzzle.land().contours} camera={@camera}/>
-    <Lines puzzle={puzzle} answer={answer} camera={@camera}/>
+    <Lines puzzle={puzzle} verdict={verdict} camera={@camera}/>
   </svg>
   <label>"Turn" <input type="range" min="-180" max="180" value={edit @turn_degrees}/></label>
 }
@@ -80,26 +80,26 @@ fn draped(line: [Point], ground: Ground, camera: Camera) -> Text {
   svg.points(line.map(point => camera.project(point, ground.height_at(point))))
 }
 
-view Lines(puzzle: Puzzle, answer: Answer, camera: Camera) {
+view Lines(puzzle: Puzzle, verdict: Verdict, camera: Camera) {
   ground = puzzle.land().ground
 
   for course in puzzle.land().courses {
     <polyline class="stream" points={draped(course.path, ground, camera)}/>
   }
-  match answer {
-    :drop(question, verdict) => {
-      <polyline class="hers" points={draped(verdict.line, ground, camera)}/>
+  match verdict {
+    :drop(question, drop_verdict) => {
+      <polyline class="hers" points={draped(drop_verdict.line, ground, camera)}/>
       <polyline class="casing" points={draped(question.path, ground, camera)}/>
       <polyline class="runoff" points={draped(question.path, ground, camera)}/>
     }
     // A good outline lies along the divide, so it's drawn on top, or it would be hidden.
-    :culvert(culvert, appraisal) => {
+    :culvert(culvert, outline_verdict) => {
       <Divide culvert={culvert} camera={camera}/>
-      <polyline class="hers" points={draped(appraisal.line, ground, camera)}/>
+      <polyline class="hers" points={draped(outline_verdict.line, ground, camera)}/>
     }
   }
   <circle class="start" r="12" transform="translate({draped([puzzle.start()], ground, camera)})"/>
-  if answer.ringed() is some(place) {
+  if verdict.ringed() is some(place) {
     <circle class="wrong-turn" r="18" transform="translate({draped([place], ground, camera)})"/>
   }
 }

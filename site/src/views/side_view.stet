@@ -2,12 +2,12 @@
 import ../rules/geometry { Point }
 import ../rules/profile { profile_of }
 import ../rules/question { Question }
-import ../rules/verdict { Verdict }
+import ../rules/verdict { DropVerdict }
 import ./svg
 
 const chart = Point(265, 66)
 
-pub view SideView(question: Question, verdict: Verdict) {
+pub view SideView(question: Question, verdict: DropVerdict) {
   profile = profile_of(question, verdict, chart)
   below = chart.y + 17.0
 

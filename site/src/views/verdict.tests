@@ -196,7 +196,7 @@ fn told_of_line(tab: BrowserTab, question: Question, corners: [Point], stream: S
 
 test "a line that rises off a valley's floor climbs out of it, and a level one leaves it" {
   set_time_limit(2m)
-  (corner, stream, heading, place, advice) = each(
+  (corner, stream, headline, place, advice) = each(
     (
       Point(621, 0),
       Stream.birch,
@@ -216,7 +216,7 @@ test "a line that rises off a valley's floor climbs out of it, and a level one l
   (tab, question) = open_drill(Progress { seed: 213, answered: 2, focus: :valley })
   expect question.drop.distance(Point(621, 542)) < 1.0
   tab.click("Draw the path instead")
-  expect told_of_line(tab, question, [corner], stream) == heading
+  expect told_of_line(tab, question, [corner], stream) == headline
   expect tab.has_text(css(".finding"), place) and tab.has_text(css(".advice"), advice)
   expect tab.texts(css(".skills li small"))[1] == "Shading 100% · 1 misread"
 }

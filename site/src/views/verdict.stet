@@ -5,48 +5,50 @@ import ../rules/judge { WrongTurn, misread_saddle, wrong_stretch }
 import ../rules/landforms { Saddle }
 import ../rules/question { Question }
 import ../rules/smoothing { smoothed }
-import ../rules/verdict { Answer, Appraisal, Verdict }
+import ../rules/verdict { DropVerdict, OutlineVerdict, Verdict }
 import ../rules/wording
 import ./side_view { SideView }
 import ./svg
 
-pub view Outcome(answer: Answer) {
-  is_right = answer.misread() is none
+pub view VerdictReport(verdict: Verdict) {
+  is_right = verdict.misread() is none
 
   <h2 class={if is_right { "success" } else { "danger" }} tabindex="-1" autofocus>
-    {wording.heading(answer)}
+    {wording.headline(verdict)}
   </h2>
-  match answer {
-    :drop(question, verdict) => <PathReport question={question} verdict={verdict}/>
-    :culvert(culvert, appraisal) => <OutlineReport culvert={culvert} appraisal={appraisal}/>
+  match verdict {
+    :drop(question, drop_verdict) => <DropReport question={question} verdict={drop_verdict}/>
+    :culvert(culvert, outline_verdict) => {
+      <OutlineReport culvert={culvert} verdict={outline_verdict}/>
+    }
   }
 }
 
-view PathReport(question: Question, verdict: Verdict) {
-  if wording.finding(question, verdict) is some(finding) {
+view DropReport(question: Question, verdict: DropVerdict) {
+  if wording.drop_finding(question, verdict) is some(finding) {
     <p class="finding">"{finding} The arrow points downhill."</p>
   }
-  if verdict.wrong_turn is some(turn) { <p class="advice">{wording.advice(turn.fault)}</p> }
+  if verdict.wrong_turn is some(turn) { <p class="advice">{wording.drop_advice(turn.fault)}</p> }
   <SideView question={question} verdict={verdict}/>
   <p class="journey">{wording.journey(question)}</p>
 }
 
-view OutlineReport(culvert: Culvert, appraisal: Appraisal) {
-  if wording.outline_finding(culvert, appraisal) is some(finding) {
+view OutlineReport(culvert: Culvert, verdict: OutlineVerdict) {
+  if wording.outline_finding(culvert, verdict) is some(finding) {
     <p class="finding">{finding}</p>
   }
-  if appraisal.slip is some(slip) { <p class="advice">{wording.outline_advice(slip)}</p> }
-  <p class="areas">{wording.areas(culvert, appraisal)}</p>
+  if verdict.slip is some(slip) { <p class="advice">{wording.outline_advice(slip)}</p> }
+  <p class="areas">{wording.areas(culvert, verdict)}</p>
 }
 
-pub view OutcomeLines(answer: Answer) {
-  match answer {
-    :drop(question, verdict) => <PathLines question={question} verdict={verdict}/>
-    :culvert(_, appraisal) => <OutlineLines appraisal={appraisal}/>
+pub view VerdictLines(verdict: Verdict) {
+  match verdict {
+    :drop(question, drop_verdict) => <DropLines question={question} verdict={drop_verdict}/>
+    :culvert(_, outline_verdict) => <OutlineLines verdict={outline_verdict}/>
   }
 }
 
-view PathLines(question: Question, verdict: Verdict) {
+view DropLines(question: Question, verdict: DropVerdict) {
   // Her line's casing goes under the water's path, which it would otherwise hide.
   if verdict.wrong_turn is some(turn) {
     <polyline class="unjudged-casing" points={svg.points(verdict.line[turn.at..])}/>
@@ -55,7 +57,7 @@ view PathLines(question: Question, verdict: Verdict) {
   }
   <Runoff path={question.path}/>
   if verdict.wrong_turn is some(turn) {
-    <WrongLine question={question} line={verdict.line} turn={turn}/>
+    <WrongDropLine question={question} line={verdict.line} turn={turn}/>
   }
 }
 
@@ -65,7 +67,7 @@ view Runoff(path: [Point]) {
 }
 
 // What follows the wrong turn is dashed, since it wasn't judged.
-view WrongLine(question: Question, line: [Point], turn: WrongTurn) {
+view WrongDropLine(question: Question, line: [Point], turn: WrongTurn) {
   place = line[turn.at]
   downhill = question.land.ground.fall_at(place).angle().to_degrees()
 
@@ -88,23 +90,23 @@ pub view Tint(culvert: Culvert) {
 }
 
 // These lie under the lettering, since a divide runs right over the summits' marks.
-pub view CatchmentLines(culvert: Culvert, appraisal: Appraisal) {
+pub view CatchmentLines(culvert: Culvert, verdict: OutlineVerdict) {
   divide = svg.points(smoothed(culvert.divide))
 
-  if appraisal.slip is some(slip) {
-    <polyline class="unjudged-casing" points={svg.points(appraisal.line[slip.at..])}/>
+  if verdict.slip is some(slip) {
+    <polyline class="unjudged-casing" points={svg.points(verdict.line[slip.at..])}/>
   }
   <polyline class="divide-casing" points={divide}/>
   <polyline class="divide" points={divide}/>
-  if appraisal.slip is some(slip) and slip.flaw != :stops_short {
-    <Runoff path={culvert.rain_from(appraisal.line[slip.at])}/>
+  if verdict.slip is some(slip) and slip.flaw != :stops_short {
+    <Runoff path={culvert.rain_from(verdict.line[slip.at])}/>
   }
 }
 
-view OutlineLines(appraisal: Appraisal) {
-  line = appraisal.line
+view OutlineLines(verdict: OutlineVerdict) {
+  line = verdict.line
 
-  if appraisal.slip is some(slip) {
+  if verdict.slip is some(slip) {
     <polyline class="unjudged" points={svg.points(line[slip.at..])}/>
     <polyline class="judged" points={svg.points(line[..slip.at + 1])}/>
     <g class="wrong-turn" transform={svg.moved_to(line[slip.at])}><circle r="21"/></g>
