@@ -5,7 +5,7 @@ import ./drainage { Drainage, Site, site_at }
 import ./geometry { Point, is_in_range }
 import ./land { Land }
 import ./landforms { Landform }
-import ./outline { closes_at, first_slip, is_closed_at, is_good_outline }
+import ./outline { closes_at, is_closed_at, is_good_outline, outline_wrong_turn }
 import ./ring { hectares_in }
 import ./storm { trickle_from }
 
@@ -153,7 +153,7 @@ fn would_pass(land: Land, divide: [Point], tracing: [Point]) -> Bool {
 
   for end in 0..tracing.size {
     if is_closed_at(divide[0], tracing, end) {
-      return first_slip(land, divide, tracing[..end + 1]) is none
+      return outline_wrong_turn(land, divide, tracing[..end + 1]) is none
     }
   }
 

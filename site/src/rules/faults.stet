@@ -1,19 +1,19 @@
-// What counts as a wrong turn. Each rule here looks at the tip of a line that's been drawn so far,
-// and so can't be swayed by anything that's drawn later.
+// What counts as a wrong turn in a drop's line. Each rule here looks at the tip of a line that's
+// been drawn so far, and so can't be swayed by anything that's drawn later.
 import ./geometry { Point }
 import ./ground { Ground }
 import ./landforms { Landform, Saddle, followed }
 import ./question { Question, leeway_at, stray_limit }
 
-pub table Fault  | landform: Landform {
-  climbs_hill    | :hill
-  climbs_valley  | :valley
-  climbs_out     | :valley
-  climbs_ridge   | :ridge
-  follows_ridge  | :ridge
-  crosses_saddle | :saddle
-  leaves_valley  | :valley
-  cuts_across    | :hill
+pub table DropFault | landform: Landform {
+  climbs_hill       | :hill
+  climbs_valley     | :valley
+  climbs_out        | :valley
+  climbs_ridge      | :ridge
+  follows_ridge     | :ridge
+  crosses_saddle    | :saddle
+  leaves_valley     | :valley
+  cuts_across       | :hill
 }
 
 // A line may rise by half a contour interval, since a hand shakes and the contours show no less.
@@ -55,7 +55,7 @@ pub spec fn has_not_climbed(question: Question, line: [Point], at: Int) -> Bool 
 }
 
 // What's wrong with the line at its last point, if anything.
-pub fn fault_at_tip(question: Question, line: [Point]) -> Fault? {
+pub fn fault_at_tip(question: Question, line: [Point]) -> DropFault? {
   require line.size >= 1
   claim (result is none) == is_good_at(question, line, line.size - 1)
 
@@ -89,7 +89,7 @@ pub fn has_risen(ground: Ground, line: [Point]) -> Bool {
   climb_at_tip(ground, line) >= telling_climb
 }
 
-fn diagnose(question: Question, line: [Point]) -> Fault {
+fn diagnose(question: Question, line: [Point]) -> DropFault {
   require line.size >= 1
 
   // Unless a saddle is to blame, it's called a climb exactly if the line has risen 2 m.
@@ -120,7 +120,7 @@ pub fn direction_at_tip(line: [Point]) -> Point {
   (tip - behind).unit()
 }
 
-table name_fault(has_climbed: Bool, following: Landform, left: Landform) -> Fault {
+table name_fault(has_climbed: Bool, following: Landform, left: Landform) -> DropFault {
   true  | :ridge  | _       => :climbs_ridge
   true  | :valley | _       => :climbs_valley
   false | :ridge  | _       => :follows_ridge

@@ -4,13 +4,15 @@ import ./question { ask }
 import ./samples { line_through, pass, roof }
 
 // Judges a line that starts at the drop, and gives its fault and where that was found.
-fn blame(land: Land, corners: [Point]) -> (Fault, Point)? {
+fn blame(land: Land, corners: [Point]) -> (DropFault, Point)? {
   line = line_through(corners)
-  turn = try first_wrong_turn(ask(land, corners[0]) else panic("the drop is fair"), line)
+  turn = try drop_wrong_turn(ask(land, corners[0]) else panic("the drop is fair"), line)
   (turn.fault, Point(line[turn.at].x.round(), line[turn.at].y.round()))
 }
 
-fn fault_of(land: Land, corners: [Point]) -> Fault? { blame(land, corners).map(found => found.0) }
+fn fault_of(land: Land, corners: [Point]) -> DropFault? {
+  blame(land, corners).map(found => found.0)
+}
 
 test "a line down the slope passes, even if it wobbles" {
   expect blame(roof(), [Point(600, 300), Point(890, 445)]) is none
@@ -30,7 +32,8 @@ test "a line along the crest follows a ridge, or climbs it" {
 
 test "a line that falls, but not square to the contours, cuts across the slope" {
   // After 50 m it's 44.7 m from the water's path, and the leeway there is 43.3 m.
-  expect blame(roof(), [Point(700, 300), Point(700, 600)]) == (Fault.cuts_across, Point(700, 350))
+  expect blame(roof(), [Point(700, 300), Point(700, 600)])
+    == (DropFault.cuts_across, Point(700, 350))
 }
 
 // The water runs due east to x = 900, so a line can go north or south without climbing.
@@ -45,7 +48,7 @@ fn ramp() -> Land {
 test "a line may stray exactly 70 m once it has come far enough, and no more" {
   expect blame(ramp(), [Point(100, 300), Point(700, 370)]) is none
   expect blame(ramp(), [Point(100, 300), Point(700, 370.01)])
-    == (Fault.cuts_across, Point(700, 370))
+    == (DropFault.cuts_across, Point(700, 370))
 }
 
 test "a point may stray 55 m at 120 m from the drop, and 70 m from 210 m on, however it got there" {

@@ -1,4 +1,5 @@
-// Chooses where the map's numbers and names go, so that they don't cover each other or the drop.
+// Chooses where the map's numbers and names go, so that they don't cover each other or the marker
+// of the drop or the culvert.
 import ./contours { Contour }
 import ./geometry { Point }
 import ./ground { Ground }
@@ -11,14 +12,14 @@ pub fn name_place(ground: Ground, course: Course) -> Point {
   course.path.last_where(point => ground.depth_inside(point) > 135.0) else course.path[0]
 }
 
-pub fn marked_summits(land: Land, drop: Point) -> List<Point> {
-  land.summits.filter(top => land.ground.depth_inside(top) > 45.0 and top.distance(drop) > 55.0)
+pub fn marked_summits(land: Land, marker: Point) -> List<Point> {
+  land.summits.filter(top => land.ground.depth_inside(top) > 45.0 and top.distance(marker) > 55.0)
 }
 
 // Index contours are numbered first, and the others fill the gaps.
-pub fn height_labels(land: Land, drop: Point) -> List<HeightLabel> {
+pub fn height_labels(land: Land, marker: Point) -> List<HeightLabel> {
   names = land.courses.map(course => name_place(land.ground, course))
-  marks = marked_summits(land, drop) + [drop]
+  marks = marked_summits(land, marker) + [marker]
   water = land.courses.flat_map(course => course.path)
   var labels = List<HeightLabel>()
   for contour in land.contours.sorted_by(contour => not contour.is_index()) {

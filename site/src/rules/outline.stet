@@ -21,10 +21,10 @@ const landmark_reach = 100.0
 // m.
 const checks_per_post = 5
 
-pub type Flaw = leaves_out | takes_in | stops_short
+pub type OutlineFault = leaves_out | takes_in | stops_short
 
 // `at` is the position in the line of its first wrong turn, or of its end if it stops short.
-pub data Slip { at: Size, flaw: Flaw, landform: Landform }
+pub data OutlineWrongTurn { at: Size, fault: OutlineFault, landform: Landform }
 
 pub spec fn closes_at(culvert: Point, line: [Point], at: Int) -> Bool {
   require 0 <= at < line.size
@@ -63,40 +63,45 @@ spec fn is_accounted_for(divide: [Point], line: [Point], place: Point) -> Bool {
   if encloses(divide, place) and not is_by(divide, place) { encloses(line, place) } else { true }
 }
 
-pub fn first_slip(land: Land, divide: [Point], line: [Point]) -> Slip? {
+pub fn outline_wrong_turn(land: Land, divide: [Point], line: [Point]) -> OutlineWrongTurn? {
   require line.size >= 1
   claim (result is none) == is_good_outline(land.ground, divide, line)
 
   // A wrong turn is the first point that strays, and is named from the line up to there.
-  claim if result is some(slip) and slip.flaw != :stops_short {
-    slip.at < line.size
-      and not is_by(divide, line[slip.at])
-      and (every earlier in 0..slip.at { is_by(divide, line[earlier]) })
-      and (slip.flaw == :leaves_out) == encloses(divide, line[slip.at])
-      and slip.landform == landform_at_tip(land, line[..slip.at + 1])
+  claim if result is some(turn) and turn.fault != :stops_short {
+    turn.at < line.size
+      and not is_by(divide, line[turn.at])
+      and (every earlier in 0..turn.at { is_by(divide, line[earlier]) })
+      and (turn.fault == :leaves_out) == encloses(divide, line[turn.at])
+      and turn.landform == landform_at_tip(land, line[..turn.at + 1])
   }
 
-  claim if result is some(slip) and slip.flaw == :stops_short {
-    slip.at == line.size - 1
-      and slip.landform == :ridge
+  claim if result is some(turn) and turn.fault == :stops_short {
+    turn.at == line.size - 1
+      and turn.landform == :ridge
       and every point in line { is_by(divide, point) }
   }
 
   if line.find_where(point => not is_near(divide, point)) is some(at) {
-    flaw: Flaw = if encloses(divide, line[at]) { :leaves_out } else { :takes_in }
-    return Slip { at, flaw, landform: landform_at_tip(land, line[..at + 1]) }
+    fault: OutlineFault = if encloses(divide, line[at]) { :leaves_out } else { :takes_in }
+    return OutlineWrongTurn { at, fault, landform: landform_at_tip(land, line[..at + 1]) }
   }
 
   if goes_all_round(land.ground, divide, line) { return none }
-  Slip { at: line.size - 1, flaw: :stops_short, landform: :ridge }
+  OutlineWrongTurn { at: line.size - 1, fault: :stops_short, landform: :ridge }
 }
 
 // Once an outline has strayed, nothing that's drawn after it can move the blame or add to it.
-pub proof fn later_slips_do_not_count(land: Land, divide: [Point], line: [Point], drawn: Size) {
+pub proof fn later_outline_turns_do_not_count(
+  land: Land,
+  divide: [Point],
+  line: [Point],
+  drawn: Size,
+) {
   require 1 <= drawn <= line.size
-  claim if first_slip(land, divide, line[..drawn]) returns so_far {
-    if first_slip(land, divide, line) returns in_the_end {
-      so_far is none or so_far?.flaw == :stops_short or in_the_end == so_far
+  claim if outline_wrong_turn(land, divide, line[..drawn]) returns so_far {
+    if outline_wrong_turn(land, divide, line) returns in_the_end {
+      so_far is none or so_far?.fault == :stops_short or in_the_end == so_far
     }
   }
 }

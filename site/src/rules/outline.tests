@@ -6,26 +6,28 @@ const corners: List<Point> = [Point(850, 700), Point(850, 300), Point(550, 300),
 
 fn round_by(points: [Point]) -> List<Point> { line_through([culvert] + points + [culvert]) }
 
-fn slip_of(points: [Point]) -> (Flaw, Point)? {
+fn blame_of(points: [Point]) -> (OutlineFault, Point)? {
   line = round_by(points)
-  first_slip(roof(), round_by(corners), line).map(slip => (slip.flaw, line[slip.at]))
+  outline_wrong_turn(roof(), round_by(corners), line).map(turn => (turn.fault, line[turn.at]))
 }
 
 test "an outline may be exactly 50 m from the divide, on either side, and climbing is no fault" {
   north = each(250.0, 350.0)
   points = [corners[0], corners[1], Point(700, north), corners[2], corners[3]]
-  expect slip_of(points) is none and slip_of(points.reversed()) is none
+  expect blame_of(points) is none and blame_of(points.reversed()) is none
 }
 
 test "the first point over 50 m from the divide is blamed, though a later one is further off" {
   (outward, inward) = (Point(850, 200), Point(700, 700))
-  expect slip_of([corners[0], outward, Point(100, 100)]) == (Flaw.takes_in, Point(850, 245))
-  expect slip_of([corners[3], inward, Point(700, 100)]) == (Flaw.leaves_out, Point(700, 645))
+  expect blame_of([corners[0], outward, Point(100, 100)])
+    == (OutlineFault.takes_in, Point(850, 245))
+  expect blame_of([corners[3], inward, Point(700, 100)])
+    == (OutlineFault.leaves_out, Point(700, 645))
 }
 
 test "an outline that goes all the way along the divide and back again stops short" {
-  expect slip_of(corners + corners.reversed()[1..]) == (Flaw.stops_short, culvert)
-  expect slip_of(corners + corners) is none
+  expect blame_of(corners + corners.reversed()[1..]) == (OutlineFault.stops_short, culvert)
+  expect blame_of(corners + corners) is none
 }
 
 test "cutting off a lobe stops short if any of it is over 50 m inside, even between the posts" {
@@ -34,8 +36,8 @@ test "cutting off a lobe stops short if any of it is over 50 m inside, even betw
   neck = [Point(720, 300), Point(720, 280), Point(690, 280), Point(690, 300)]
   lobe = [Point(east, 280), Point(east, 100), Point(west, 100), Point(west, 280)]
   divide = round_by(corners[..2] + neck[..2] + lobe + neck[2..] + corners[2..])
-  flaw = first_slip(roof(), divide, round_by(corners))?.flaw
-  expect flaw == if half_width > 50.0 { some(Flaw.stops_short) } else { none }
+  fault = outline_wrong_turn(roof(), divide, round_by(corners))?.fault
+  expect fault == if half_width > 50.0 { some(OutlineFault.stops_short) } else { none }
 }
 
 fn closes_after(distances: [F64]) -> Bool {

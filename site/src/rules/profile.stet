@@ -1,4 +1,4 @@
-// An attempt seen from the side: height against distance, for the water and for her line.
+// A drop's verdict seen from the side: height against distance, for the water and for her line.
 import ./geometry { Point, distances_along, length_of }
 import ./ground { Ground }
 import ./question { Question }

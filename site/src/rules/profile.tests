@@ -1,4 +1,4 @@
-import ./judge { first_wrong_turn }
+import ./judge { drop_wrong_turn }
 import ./question { ask }
 import ./samples { line_through, roof }
 
@@ -9,7 +9,7 @@ test "a line that climbs rises above the drop, while the water only falls" {
     task: :draw,
     line,
     reached: :birch,
-    wrong_turn: first_wrong_turn(question, line),
+    wrong_turn: drop_wrong_turn(question, line),
   }
 
   profile = profile_of(question, verdict, Point(260, 58))

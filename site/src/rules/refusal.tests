@@ -1,7 +1,7 @@
 import math { tau }
 import ./geometry { heading }
 import ./ground { Ground }
-import ./judge { first_wrong_turn }
+import ./judge { drop_wrong_turn }
 import ./land { Course }
 import ./profile { profile_of }
 import ./progress { Progress }
@@ -44,7 +44,7 @@ test "any drop that isn't refused can be judged and charted, however short its r
   for i in 0..300 {
     question = ask(land, Point(F64(i % 20), F64(i / 20)) * 80.0 + Point(33, 37)) else continue
     shortest = min(shortest, question.path.size)
-    expect first_wrong_turn(question, question.path) is none
+    expect drop_wrong_turn(question, question.path) is none
     stream = land.courses[i % land.courses.size].stream
     verdict = judge_pick(question, stream)
     expect (verdict.wrong_turn is none) == (stream == question.stream)

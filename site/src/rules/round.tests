@@ -1,7 +1,7 @@
 import math { tau }
 import ./chance { between }
 import ./geometry { distances_along, heading, steps_between }
-import ./judge { WrongTurn, first_wrong_turn, misread_saddle }
+import ./judge { DropWrongTurn, drop_wrong_turn, misread_saddle }
 import ./land { Stream }
 import ./landforms { Saddle }
 import ./progress { Skill }
@@ -73,11 +73,11 @@ fn widest_parting(question: Question) -> F64 {
 }
 
 // What the judge says against the rain from each of the sixteen compass points 14 m from the drop.
-fn blames_from_rim(question: Question) -> List<WrongTurn> {
+fn blames_from_rim(question: Question) -> List<DropWrongTurn> {
   starts = List.filled_by(16, i => question.drop + heading(tau * F64(i) / 16.0) * 14.0)
   starts.filter_map(start => {
     rain = question.land.run_from(start) else panic("it reaches a stream")
-    first_wrong_turn(question, rain.path)
+    drop_wrong_turn(question, rain.path)
   })
 }
 
@@ -118,7 +118,7 @@ test "every landform gets a fair map, to draw or to pick, whatever she has misre
 
   question = question_of(deal(progress))
   expect widest_parting(question) <= 140.0
-  expect first_wrong_turn(question, question.path) is none
+  expect drop_wrong_turn(question, question.path) is none
   expect blames_from_rim(question) == []
   expect question.land.ground.fall_at(question.drop).length() >= 0.12
   expect is_beside(question.land, question.drop, focus)
@@ -149,7 +149,7 @@ test "a drop gives way to a fair one if rain from its marker's rim would be a wr
 
   question = question_of(deal(progress))
   rain = question.land.run_from(question.drop + rim) else panic("it reaches a stream")
-  expect first_wrong_turn(question, rain.path) is none
+  expect drop_wrong_turn(question, rain.path) is none
   expect question.drop.distance(unfair) > 1.0 and ask(question.land, unfair) is none
   expect is_beside(question.land, question.drop, progress.focus)
   expect is_worth_tracing(question.land.ground, question.path, progress.focus)
@@ -226,7 +226,7 @@ test "a line that's blamed on a saddle is shown one that it leaves on the other 
     for bearing in 0..72 {
       direction = heading(tau * F64(bearing) / 72.0)
       line = [question.drop] + steps_between(question.drop, question.drop + direction * 300.0, 5.0)
-      turn = first_wrong_turn(question, line) else continue
+      turn = drop_wrong_turn(question, line) else continue
       found = misread_saddle(question, line, turn)
       expect (found is not none) == (turn.fault == :crosses_saddle)
       saddle = found else continue
@@ -263,7 +263,7 @@ test "every landform gets a culvert, whose divide passes when it's traced with a
   shaky = List.filled_by(divide.size, i => divide[i] + heading(F64(i) / 3.0) * 6.0)
   for corners in [divide, divide.reversed(), shaky, shaky.reversed()] {
     verdict = judge_outline_sketch(outline_through(culvert, corners)) else panic("it closes")
-    expect verdict.slip is none
+    expect verdict.wrong_turn is none
   }
 }
 
@@ -273,7 +273,7 @@ fn wrong_answers(question: Question) -> List<DropVerdict> {
   for bearing in 0..72 {
     end = question.drop + heading(tau * F64(bearing) / 72.0) * 300.0
     line = [question.drop] + steps_between(question.drop, end, 5.0)
-    wrong_turn = first_wrong_turn(question, line)
+    wrong_turn = drop_wrong_turn(question, line)
     verdicts.push(DropVerdict { task: :draw, line, reached: question.stream, wrong_turn })
   }
 

@@ -6,16 +6,16 @@ import ./runoff { descends, outlet_of, step_down }
 const drop_spacing = 46.0
 
 // The trickles that reach one stream, or that leave the map without reaching any.
-pub data Catchment { stream: Stream?, trickles: List<List<Point>> }
+pub data TrickleGroup { stream: Stream?, trickles: List<List<Point>> }
 
-pub fn catchments_of(land: Land) -> List<Catchment> {
+pub fn trickles_by_stream(land: Land) -> List<TrickleGroup> {
   var by_stream = Map<Stream?, List<List<Point>>>()
   for drop in drops_over(land.ground.corner()) {
     (stream, path) = trickle_from(land, drop)
     by_stream.get_or_insert(stream, []).push(thinned(path))
   }
 
-  by_stream.map((stream, trickles) => Catchment { stream, trickles })
+  by_stream.map((stream, trickles) => TrickleGroup { stream, trickles })
 }
 
 // A downpour fills any dimple that it meets, and runs on.

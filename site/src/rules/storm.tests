@@ -4,13 +4,13 @@ import ./round { deal }
 import ./runoff { path_from }
 import ./samples { question_of, roof }
 
-test "each side of a divide is one stream's catchment, and no drop is lost" {
-  catchments = catchments_of(roof())
-  expect catchments.size == 3 and catchments.sum(catchment => catchment.trickles.size) == 21 * 21
-  for catchment in catchments {
-    for trickle in catchment.trickles {
+test "each side of a divide feeds one stream, and no drop is lost" {
+  groups = trickles_by_stream(roof())
+  expect groups.size == 3 and groups.sum(group => group.trickles.size) == 21 * 21
+  for group in groups {
+    for trickle in group.trickles {
       (start, end) = (trickle[0], trickle[trickle.size - 1])
-      match catchment.stream {
+      match group.stream {
         some(:alder) => { expect start.x < 500.0 and end.x.is_near(100.0, 15.0) }
         some(_) => { expect start.x > 500.0 and end.x.is_near(900.0, 15.0) }
         none => { expect end.y >= 1000.0 }
@@ -21,8 +21,8 @@ test "each side of a divide is one stream's catchment, and no drop is lost" {
 
 // Where the gray trickles end without having left the map.
 fn stalls_on(land: Land) -> List<Point> {
-  lost = catchments_of(land).filter(catchment => catchment.stream is none)
-  ends = lost.flat_map(catchment => catchment.trickles.map(trickle => trickle[trickle.size - 1]))
+  lost = trickles_by_stream(land).filter(group => group.stream is none)
+  ends = lost.flat_map(group => group.trickles.map(trickle => trickle[trickle.size - 1]))
   ends.filter(end => land.ground.depth_inside(end) > 0.0)
 }
 
@@ -46,10 +46,8 @@ test "on any map, gray rain leaves the map, and other rain ends in its own strea
 
   land = question_of(deal(progress)).land
   expect stalls_on(land) == []
-  for catchment in catchments_of(land) {
-    expect catchment.trickles.all(
-      trickle => land.stream_at(trickle[trickle.size - 1]) == catchment.stream
-    )
+  for group in trickles_by_stream(land) {
+    expect group.trickles.all(trickle => land.stream_at(trickle[trickle.size - 1]) == group.stream)
   }
 }
 

@@ -2,16 +2,16 @@
 import ./culvert { Culvert }
 import ./detour { easiest_way, leads_to }
 import ./geometry { Point }
-import ./judge { WrongTurn, first_wrong_turn }
+import ./judge { DropWrongTurn, drop_wrong_turn }
 import ./land { Stream }
 import ./landforms { Landform }
-import ./outline { Slip, closes_at, first_slip, is_good_outline }
+import ./outline { OutlineWrongTurn, closes_at, is_good_outline, outline_wrong_turn }
 import ./question { Question }
 import ./sketch { Sketch }
 
 pub type Task = draw | pick
 
-pub data DropVerdict { task: Task, line: List<Point>, reached: Stream, wrong_turn: WrongTurn? }
+pub data DropVerdict { task: Task, line: List<Point>, reached: Stream, wrong_turn: DropWrongTurn? }
 
 // The one landform that the attempt is blamed on, or none if it was right.
 pub fn DropVerdict.misread(self) -> Landform? {
@@ -24,7 +24,7 @@ pub fn DropVerdict.misread(self) -> Landform? {
 pub fn judge_drop_sketch(sketch: Sketch) -> DropVerdict? {
   claim (result is not none) == (sketch.puzzle is :drop(_) and sketch.is_finished)
   claim if result is some(verdict) and sketch.puzzle is :drop(question) {
-    verdict.wrong_turn == first_wrong_turn(question, sketch.line)
+    verdict.wrong_turn == drop_wrong_turn(question, sketch.line)
   }
 
   claim if result is some(verdict) and sketch.puzzle is :drop(question) {
@@ -40,7 +40,7 @@ pub fn judge_drop_sketch(sketch: Sketch) -> DropVerdict? {
 
   :drop(asked) = sketch.puzzle else return none
   reached = try sketch.reached()
-  wrong_turn = first_wrong_turn(asked, sketch.line)
+  wrong_turn = drop_wrong_turn(asked, sketch.line)
   DropVerdict { task: :draw, line: sketch.line, reached, wrong_turn }
 }
 
@@ -51,7 +51,7 @@ pub fn judge_pick(question: Question, stream: Stream) -> DropVerdict {
   // The blame is the first wrong turn of a line from the drop to the stream that she chose.
   claim if stream != question.stream {
     leads_to(question.land, result.line, question.drop, stream)
-      and result.wrong_turn == first_wrong_turn(question, result.line)
+      and result.wrong_turn == drop_wrong_turn(question, result.line)
   }
 
   if stream == question.stream {
@@ -59,11 +59,11 @@ pub fn judge_pick(question: Question, stream: Stream) -> DropVerdict {
   }
 
   line = easiest_way(question.land, question.drop, stream)
-  DropVerdict { task: :pick, line, reached: stream, wrong_turn: first_wrong_turn(question, line) }
+  DropVerdict { task: :pick, line, reached: stream, wrong_turn: drop_wrong_turn(question, line) }
 }
 
 // Its line includes the straight run back to the culvert.
-pub data OutlineVerdict { line: List<Point>, slip: Slip? }
+pub data OutlineVerdict { line: List<Point>, wrong_turn: OutlineWrongTurn? }
 
 // An outline that hasn't closed isn't an answer yet.
 pub fn judge_outline_sketch(sketch: Sketch) -> OutlineVerdict? {
@@ -72,15 +72,16 @@ pub fn judge_outline_sketch(sketch: Sketch) -> OutlineVerdict? {
       and closes_at(culvert.place(), sketch.line, sketch.line.size - 1))
 
   claim if result is some(verdict) and sketch.puzzle is :culvert(culvert) {
-    verdict.slip == first_slip(culvert.land(), culvert.divide, sketch.line)
-      and (verdict.slip is none)
+    verdict.wrong_turn == outline_wrong_turn(culvert.land(), culvert.divide, sketch.line)
+      and (verdict.wrong_turn is none)
         == is_good_outline(culvert.land().ground, culvert.divide, sketch.line)
       and identical(verdict.line[..sketch.line.size], sketch.line[..])
   }
 
   :culvert(asked) = sketch.puzzle else return none
   if not sketch.is_finished { return none }
-  OutlineVerdict { line: sketch.shown(), slip: first_slip(asked.land(), asked.divide, sketch.line) }
+  wrong_turn = outline_wrong_turn(asked.land(), asked.divide, sketch.line)
+  OutlineVerdict { line: sketch.shown(), wrong_turn }
 }
 
 // A verdict of either kind, together with what was asked.
@@ -102,7 +103,7 @@ pub fn Verdict.task(self) -> Task {
 pub fn Verdict.misread(self) -> Landform? {
   match self {
     :drop(_, verdict) => verdict.misread()
-    :culvert(_, verdict) => verdict.slip?.landform
+    :culvert(_, verdict) => verdict.wrong_turn?.landform
   }
 }
 
@@ -110,6 +111,6 @@ pub fn Verdict.misread(self) -> Landform? {
 pub fn Verdict.ringed(self) -> Point? {
   match self {
     :drop(_, verdict) => verdict.wrong_turn.map(turn => verdict.line[turn.at])
-    :culvert(_, verdict) => verdict.slip.map(slip => verdict.line[slip.at])
+    :culvert(_, verdict) => verdict.wrong_turn.map(turn => verdict.line[turn.at])
   }
 }

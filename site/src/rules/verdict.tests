@@ -1,5 +1,5 @@
 import ./culvert { Culvert }
-import ./outline { Flaw }
+import ./outline { OutlineFault }
 import ./question { ask }
 import ./samples { alder_culvert, outline_through, pass, roof, round_alder }
 
@@ -38,17 +38,22 @@ fn judged_outline(culvert: Culvert, corners: [Point]) -> OutlineVerdict {
   judge_outline_sketch(outline_through(culvert, corners)) else panic("it closes")
 }
 
-fn is_ringed(verdict: OutlineVerdict, flaw: Flaw, ring: Point, landform: Landform) -> Bool {
-  slip = verdict.slip else return false
-  slip.flaw == flaw and slip.landform == landform and verdict.line[slip.at].distance(ring) < 15.0
+fn is_ringed(
+  verdict: OutlineVerdict,
+  fault: OutlineFault,
+  ring: Point,
+  landform: Landform,
+) -> Bool {
+  turn = verdict.wrong_turn else return false
+  turn.fault == fault and turn.landform == landform and verdict.line[turn.at].distance(ring) < 15.0
 }
 
 test "a rough outline passes either way round, and so does the divide itself" {
   set_time_limit(2m)
   culvert = alder_culvert()
   for corners in [round_alder, culvert.divide] {
-    expect judged_outline(culvert, corners).slip is none
-    expect judged_outline(culvert, corners.reversed()).slip is none
+    expect judged_outline(culvert, corners).wrong_turn is none
+    expect judged_outline(culvert, corners.reversed()).wrong_turn is none
   }
 }
 

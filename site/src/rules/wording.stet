@@ -1,18 +1,18 @@
 // What the page says about an attempt, and about her progress.
 import ./culvert { Culvert }
 import ./drainage { meeting_from }
-import ./faults { Fault, climb_at_tip, has_risen }
+import ./faults { DropFault, climb_at_tip, has_risen }
 import ./geometry { Point, length_of }
 import ./ground { Ground }
 import ./landforms { Landform }
-import ./outline { Flaw, Slip }
+import ./outline { OutlineFault, OutlineWrongTurn }
 import ./progress { Progress, Skill, shading_percent }
 import ./question { Question }
 import ./refusal { Refusal }
 import ./ring { hectares_in }
 import ./verdict { DropVerdict, OutlineVerdict, Verdict }
 
-table fault_phrase(fault: Fault) -> Str {
+table drop_fault_phrase(fault: DropFault) -> Str {
   :climbs_hill    => "climbs a hillside"
   :climbs_valley  => "climbs up a valley"
   :climbs_out     => "climbs out of a valley"
@@ -23,7 +23,7 @@ table fault_phrase(fault: Fault) -> Str {
   :cuts_across    => "cuts across the slope"
 }
 
-pub table drop_advice(fault: Fault) -> Str {
+pub table drop_advice(fault: DropFault) -> Str {
   :climbs_hill    => "Find two numbered contours, or a summit, to see which way is down."
   :climbs_valley  => "In a valley the contours make Vs that point uphill. Water leaves by the open end."
   :climbs_out     => drop_advice(:climbs_valley)
@@ -34,7 +34,7 @@ pub table drop_advice(fault: Fault) -> Str {
   :cuts_across    => "Water takes the steepest way down, which crosses every contour at a right angle."
 }
 
-table flaw_phrase(flaw: Flaw) -> Str {
+table outline_fault_phrase(fault: OutlineFault) -> Str {
   :leaves_out  => "leaves out ground that drains here"
   :takes_in    => "takes in ground that drains elsewhere"
   :stops_short => "doesn't go all the way round"
@@ -50,14 +50,14 @@ pub fn headline(verdict: Verdict) -> Text {
 fn drop_headline(verdict: DropVerdict) -> Text {
   turn = verdict.wrong_turn else return "That's where the water runs"
   match verdict.task {
-    :draw => "Your line {fault_phrase(turn.fault)}"
+    :draw => "Your line {drop_fault_phrase(turn.fault)}"
     :pick => "It doesn't reach {verdict.reached.title}"
   }
 }
 
 fn outline_headline(verdict: OutlineVerdict) -> Text {
-  slip = verdict.slip else return "That's the ground that drains here"
-  "Your outline {flaw_phrase(slip.flaw)}"
+  turn = verdict.wrong_turn else return "That's the ground that drains here"
+  "Your outline {outline_fault_phrase(turn.fault)}"
 }
 
 // Where her answer for a drop first went wrong, if it did.
@@ -70,7 +70,7 @@ pub fn drop_finding(question: Question, verdict: DropVerdict) -> Text? {
   place = "at the red ring, {length_of(so_far).to_fixed(0)} m along{risen}"
   match verdict.task {
     :draw => "Its first wrong turn is {place}."
-    :pick => "Even the easiest way there {fault_phrase(turn.fault)} {place}."
+    :pick => "Even the easiest way there {drop_fault_phrase(turn.fault)} {place}."
   }
 }
 
@@ -98,13 +98,13 @@ pub fn refusal(reason: Refusal) -> Text {
 
 // Where the outline first went wrong, if it did.
 pub fn outline_finding(culvert: Culvert, verdict: OutlineVerdict) -> Text? {
-  slip = try verdict.slip
-  if slip.flaw == :stops_short {
+  turn = try verdict.wrong_turn
+  if turn.fault == :stops_short {
     return "It closed at the red ring, with ground still left out."
   }
 
-  along = length_of(verdict.line[..slip.at + 1])
-  rain = "Rain from there, drawn in blue, {fate_of_rain(culvert, verdict.line[slip.at])}."
+  along = length_of(verdict.line[..turn.at + 1])
+  rain = "Rain from there, drawn in blue, {fate_of_rain(culvert, verdict.line[turn.at])}."
   "Its first wrong turn is at the red ring, {along.to_fixed(0)} m along. {rain}"
 }
 
@@ -115,12 +115,12 @@ fn fate_of_rain(culvert: Culvert, place: Point) -> Text {
   "meets {meeting.stream.title} {side} the culvert"
 }
 
-pub fn outline_advice(slip: Slip) -> Str {
-  if slip.flaw == :stops_short {
+pub fn outline_advice(turn: OutlineWrongTurn) -> Str {
+  if turn.fault == :stops_short {
     return "Follow the divide round the head of the stream, and come back down its other side."
   }
 
-  divide_advice(slip.landform)
+  divide_advice(turn.landform)
 }
 
 table divide_advice(landform: Landform) -> Str {

@@ -1,5 +1,5 @@
 import ./geometry { Point }
-import ./judge { WrongTurn, first_wrong_turn, wrong_stretch }
+import ./judge { DropWrongTurn, drop_wrong_turn, wrong_stretch }
 import ./question { ask }
 import ./samples { alder_culvert, line_through, outline_through, roof, round_alder }
 import ./verdict { judge_outline_sketch }
@@ -12,7 +12,7 @@ test "the figures in a verdict match the ground" {
 
   // This goes 50 m down, and then back up at 0.22, so it passes 5 m of climb after 25 m more.
   line = line_through([question.drop, Point(740, 330), question.drop])
-  turn = first_wrong_turn(question, line) else panic("it climbs")
+  turn = drop_wrong_turn(question, line) else panic("it climbs")
   verdict = DropVerdict { task: :draw, line, reached: :birch, wrong_turn: turn }
   expect drop_headline(verdict) == "Your line climbs a hillside"
   expect drop_finding(question, verdict)
@@ -20,12 +20,12 @@ test "the figures in a verdict match the ground" {
   expect wrong_stretch(question, line, turn) == line_through([Point(740, 330), Point(720, 315)])
 }
 
-fn told_and_counted(fault: Fault) -> (Text, Landform?) {
+fn told_and_counted(fault: DropFault) -> (Text, Landform?) {
   verdict = DropVerdict {
     task: :draw,
     line: [Point(0, 0)],
     reached: :birch,
-    wrong_turn: WrongTurn { at: 0, fault },
+    wrong_turn: DropWrongTurn { at: 0, fault },
   }
 
   (drop_headline(verdict), verdict.misread())
@@ -67,7 +67,7 @@ test "an outline is told what's wrong with it, where the rain runs from its ring
   up_the_stream = [Point(687, 803)] + round_alder[2..]
   (taken_in, left_out) =
     ("takes in ground that drains elsewhere", "leaves out ground that drains here")
-  for (corners, flaw, ending) in [
+  for (corners, fault, ending) in [
     (bulging, taken_in, "runs to Birch Creek."),
     (bulging.reversed(), taken_in, "runs to Cedar Run."),
     (off_the_spur, taken_in, "meets Alder Brook below the culvert."),
@@ -75,7 +75,7 @@ test "an outline is told what's wrong with it, where the rain runs from its ring
     (round_alder[..1].list(), "doesn't go all the way round", "with ground still left out."),
   ] {
     (said, finding, _) = told_of(culvert, corners)
-    expect said == "Your outline {flaw}" and finding.ends_with(ending)
+    expect said == "Your outline {fault}" and finding.ends_with(ending)
   }
 
   expect fate_of_rain(culvert, Point(1500, 100)) == "runs off the map"

@@ -37,7 +37,7 @@ view FlatMap() {
     style.translate="{slide.x}% {slide.y}%"
   >
     <Shading ground={@puzzle.land().ground} percent={@shading}/>
-    <Topo land={@puzzle.land()} kept_clear={@puzzle.start()}>
+    <Topo land={@puzzle.land()} marker={@puzzle.start()}>
       <svg class="overlay" viewBox="0 0 {map_size.x} {map_size.y}" aria-hidden="true">
         if drill.verdict is some(:culvert(culvert, _)) { <Tint culvert={culvert}/> }
         if drill.lens == :storm { <Rainfall puzzle={@puzzle}/> }

@@ -7,19 +7,19 @@ import ../rules/terrain { map_size }
 import ./svg
 
 // The children are further sheets, which lie over the ground but under its names and heights.
-pub view Topo(land: Land, kept_clear: Point, children: view()) {
+pub view Topo(land: Land, marker: Point, children: view()) {
   <svg class="topo" viewBox="0 0 {map_size.x} {map_size.y}" aria-hidden="true">
     <Contours contours={land.contours}/>
     for course in land.courses { <Stream course={course}/> }
   </svg>
   children()
   <svg class="lettering" viewBox="0 0 {map_size.x} {map_size.y}" aria-hidden="true">
-    for i, label in lettering.height_labels(land, kept_clear) key i {
+    for i, label in lettering.height_labels(land, marker) key i {
       <text class="height" transform="{svg.moved_to(label.place)} rotate({label.degrees})">
         {label.level}
       </text>
     }
-    for i, top in lettering.marked_summits(land, kept_clear) key i {
+    for i, top in lettering.marked_summits(land, marker) key i {
       <Summit place={top} height={land.ground.height_at(top)}/>
     }
     for course in land.courses {

@@ -1,7 +1,7 @@
 // The verdict, in words beside the map and in lines on it.
 import ../rules/culvert { Culvert }
 import ../rules/geometry { Point }
-import ../rules/judge { WrongTurn, misread_saddle, wrong_stretch }
+import ../rules/judge { DropWrongTurn, misread_saddle, wrong_stretch }
 import ../rules/landforms { Saddle }
 import ../rules/question { Question }
 import ../rules/smoothing { smoothed }
@@ -37,7 +37,7 @@ view OutlineReport(culvert: Culvert, verdict: OutlineVerdict) {
   if wording.outline_finding(culvert, verdict) is some(finding) {
     <p class="finding">{finding}</p>
   }
-  if verdict.slip is some(slip) { <p class="advice">{wording.outline_advice(slip)}</p> }
+  if verdict.wrong_turn is some(turn) { <p class="advice">{wording.outline_advice(turn)}</p> }
   <p class="areas">{wording.areas(culvert, verdict)}</p>
 }
 
@@ -67,7 +67,7 @@ view Runoff(path: [Point]) {
 }
 
 // What follows the wrong turn is dashed, since it wasn't judged.
-view WrongDropLine(question: Question, line: [Point], turn: WrongTurn) {
+view WrongDropLine(question: Question, line: [Point], turn: DropWrongTurn) {
   place = line[turn.at]
   downhill = question.land.ground.fall_at(place).angle().to_degrees()
 
@@ -93,23 +93,23 @@ pub view Tint(culvert: Culvert) {
 pub view CatchmentLines(culvert: Culvert, verdict: OutlineVerdict) {
   divide = svg.points(smoothed(culvert.divide))
 
-  if verdict.slip is some(slip) {
-    <polyline class="unjudged-casing" points={svg.points(verdict.line[slip.at..])}/>
+  if verdict.wrong_turn is some(turn) {
+    <polyline class="unjudged-casing" points={svg.points(verdict.line[turn.at..])}/>
   }
   <polyline class="divide-casing" points={divide}/>
   <polyline class="divide" points={divide}/>
-  if verdict.slip is some(slip) and slip.flaw != :stops_short {
-    <Runoff path={culvert.rain_from(verdict.line[slip.at])}/>
+  if verdict.wrong_turn is some(turn) and turn.fault != :stops_short {
+    <Runoff path={culvert.rain_from(verdict.line[turn.at])}/>
   }
 }
 
 view OutlineLines(verdict: OutlineVerdict) {
   line = verdict.line
 
-  if verdict.slip is some(slip) {
-    <polyline class="unjudged" points={svg.points(line[slip.at..])}/>
-    <polyline class="judged" points={svg.points(line[..slip.at + 1])}/>
-    <g class="wrong-turn" transform={svg.moved_to(line[slip.at])}><circle r="21"/></g>
+  if verdict.wrong_turn is some(turn) {
+    <polyline class="unjudged" points={svg.points(line[turn.at..])}/>
+    <polyline class="judged" points={svg.points(line[..turn.at + 1])}/>
+    <g class="wrong-turn" transform={svg.moved_to(line[turn.at])}><circle r="21"/></g>
   } else {
     <polyline class="judged" points={svg.points(line)}/>
   }
