@@ -6,9 +6,9 @@ import ./land { Stream }
 import ./landforms { Saddle }
 import ./progress { Skill }
 import ./runoff { path_from }
-import ./samples { culvert_of, outline_through, question_of }
+import ./samples { culvert_of, judged_outline, question_of, sample_round }
 import ./sketch { Sketch }
-import ./verdict { DropVerdict, judge_drop_sketch, judge_outline_sketch, judge_pick }
+import ./verdict { DropVerdict, judge_drop_sketch, judge_pick }
 import ./wording
 
 test "each landform's extras go to its own part of the recipe" {
@@ -22,13 +22,6 @@ test "each landform's extras go to its own part of the recipe" {
   }
 
   expect recipe_for(mixed) == Recipe { hills: 1, valleys: 6, ridges: 3, saddles: 2 }
-}
-
-// Every twelve seeds cover each focus with each amount of trouble.
-fn sample_round(seed: Int) -> Round {
-  skill = Skill { trouble: seed.floor_mod(3) }
-  focus = Landform.all[seed.floor_mod(4)]
-  deal(Progress { seed: u32(seed), focus, hill: skill, valley: skill, ridge: skill, saddle: skill })
 }
 
 // The most that the ground rises anywhere along the path, between its points as well as at them.
@@ -251,10 +244,8 @@ test "every fifth map has a culvert, even where a pick was due, and the other th
 test "every landform gets a culvert, whose divide passes when it's traced with a shaky pen" {
   set_time_limit(3m)
   seed = each(0..24)
-  (skill, focus) = (Skill { trouble: seed % 3 }, Landform.all[seed % 4])
-  start = Progress { seed: u32(seed), answered: 4 + seed % 5 * 5, focus }
-  culvert =
-    culvert_of(deal(Progress { ..start, hill: skill, valley: skill, ridge: skill, saddle: skill }))
+  round = sample_round(seed, answered: 4 + seed % 5 * 5)
+  (culvert, focus) = (culvert_of(round), round.focus())
   (land, divide) = (culvert.land(), culvert.divide)
   expect land.stream_at(culvert.place()) == culvert.site.stream
   landmarks = if focus == :hill { land.summits } else { land.saddles.map(saddle => saddle.place) }
@@ -262,8 +253,7 @@ test "every landform gets a culvert, whose divide passes when it's traced with a
 
   shaky = List.filled_by(divide.size, i => divide[i] + heading(F64(i) / 3.0) * 6.0)
   for corners in [divide, divide.reversed(), shaky, shaky.reversed()] {
-    verdict = judge_outline_sketch(outline_through(culvert, corners)) else panic("it closes")
-    expect verdict.wrong_turn is none
+    expect judged_outline(culvert, corners).wrong_turn is none
   }
 }
 

@@ -1,13 +1,16 @@
-// Simple lands whose answers can be worked out by hand.
+// The lands, maps and answers that the tests share. The first lands are simple enough to be worked
+// out by hand.
 import ./culvert { Culvert, ask_culvert }
 import ./drainage { Drainage, site_at }
 import ./geometry { Point, steps_between }
 import ./ground { Ground }
 import ./land { Land }
-import ./progress { Progress }
+import ./landforms { Landform }
+import ./progress { Progress, Skill }
 import ./question { Question }
 import ./round { Round, deal }
 import ./sketch { Sketch }
+import ./verdict { OutlineVerdict, judge_outline_sketch }
 
 // A divide runs from north to south along x = 500, with `crest` giving its height above the
 // streams. Alder Brook runs south along x = 100, and Birch Creek along x = 900.
@@ -39,6 +42,16 @@ pub fn line_through(corners: [Point]) -> List<Point> {
   line
 }
 
+pub fn with_every_skill(progress: Progress, skill: Skill) -> Progress {
+  Progress { ..progress, hill: skill, valley: skill, ridge: skill, saddle: skill }
+}
+
+// Every twelve seeds cover each focus with each amount of trouble.
+pub fn sample_round(seed: Int, answered: Size = 0) -> Round {
+  start = Progress { seed: u32(seed), answered, focus: Landform.all[seed % 4] }
+  deal(with_every_skill(start, Skill { trouble: seed % 3 }))
+}
+
 pub fn question_of(round: Round) -> Question {
   :drop(question) = round.puzzle else panic("the map has a drop")
   question
@@ -64,9 +77,21 @@ pub const round_alder: List<Point> = [
   Point(770, 970),
 ]
 
+// These three go wrong: one bulges out past a saddle and a summit, one leaves by a spur, and one
+// sets off up the stream.
+pub const bulging: List<Point> =
+  round_alder[..3] + [Point(720, 470), Point(1050, 580), Point(940, 600)] + round_alder[4..]
+
+pub const off_the_spur: List<Point> = round_alder[..1] + [Point(380, 740)] + round_alder[1..]
+pub const up_the_stream: List<Point> = [Point(687, 803)] + round_alder[2..]
+
 // One stroke, straight from the culvert through the corners and back.
 pub fn outline_through(culvert: Culvert, corners: [Point]) -> Sketch {
   var sketch = Sketch(:culvert(culvert))
   for corner in corners + [culvert.place()] { sketch.draw_to(corner) }
   sketch
+}
+
+pub fn judged_outline(culvert: Culvert, corners: [Point]) -> OutlineVerdict {
+  judge_outline_sketch(outline_through(culvert, corners)) else panic("it closes")
 }

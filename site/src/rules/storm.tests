@@ -1,8 +1,7 @@
-import ./landforms { Landform }
-import ./progress { Progress, Skill }
+import ./progress { Progress }
 import ./round { deal }
 import ./runoff { path_from }
-import ./samples { question_of, roof }
+import ./samples { question_of, roof, sample_round }
 
 test "each side of a divide feeds one stream, and no drop is lost" {
   groups = trickles_by_stream(roof())
@@ -32,19 +31,7 @@ test "rain that meets a dimple in a valley's floor isn't shown as running off th
 
 test "on any map, gray rain leaves the map, and other rain ends in its own stream" {
   set_time_limit(3m)
-  seed = each(0..96)
-  skill = Skill { trouble: seed % 3 }
-  focus = Landform.all[seed % 4]
-  progress = Progress {
-    seed: u32(seed),
-    focus,
-    hill: skill,
-    valley: skill,
-    ridge: skill,
-    saddle: skill,
-  }
-
-  land = question_of(deal(progress)).land
+  land = question_of(sample_round(each(0..96))).land
   expect stalls_on(land) == []
   for group in trickles_by_stream(land) {
     expect group.trickles.all(trickle => land.stream_at(trickle[trickle.size - 1]) == group.stream)

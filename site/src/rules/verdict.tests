@@ -1,7 +1,9 @@
-import ./culvert { Culvert }
 import ./outline { OutlineFault }
 import ./question { ask }
-import ./samples { alder_culvert, outline_through, pass, roof, round_alder }
+import ./samples {
+  alder_culvert, bulging, judged_outline, off_the_spur, outline_through, pass, roof, round_alder,
+  up_the_stream,
+}
 
 test "picking the stream beyond a saddle is blamed on the saddle" {
   question = ask(pass(), Point(545, 400)) else panic("the drop is fair")
@@ -34,10 +36,6 @@ test "a line that follows a ridge and then runs down correctly counts against ri
   expect judge_drop_sketch(sketch)?.misread() == :ridge
 }
 
-fn judged_outline(culvert: Culvert, corners: [Point]) -> OutlineVerdict {
-  judge_outline_sketch(outline_through(culvert, corners)) else panic("it closes")
-}
-
 fn is_ringed(
   verdict: OutlineVerdict,
   fault: OutlineFault,
@@ -60,15 +58,9 @@ test "a rough outline passes either way round, and so does the divide itself" {
 test "an outline is blamed on the landform at its first wrong turn" {
   set_time_limit(2m)
   culvert = alder_culvert()
-  bulge = [Point(720, 470), Point(1050, 580), Point(940, 600)]
-  bulging = round_alder[..3] + bulge + round_alder[4..]
   expect is_ringed(judged_outline(culvert, bulging), :takes_in, Point(720, 520), :saddle)
   expect is_ringed(judged_outline(culvert, bulging.reversed()), :takes_in, Point(997, 590), :hill)
-
-  off_the_spur = round_alder[..1] + [Point(380, 740)] + round_alder[1..]
   expect is_ringed(judged_outline(culvert, off_the_spur), :takes_in, Point(450, 740), :ridge)
-
-  up_the_stream = [Point(687, 803)] + round_alder[2..]
   expect is_ringed(judged_outline(culvert, up_the_stream), :leaves_out, Point(651, 829), :valley)
 }
 

@@ -1,8 +1,10 @@
 import ./geometry { Point }
 import ./judge { DropWrongTurn, drop_wrong_turn, wrong_stretch }
 import ./question { ask }
-import ./samples { alder_culvert, line_through, outline_through, roof, round_alder }
-import ./verdict { judge_outline_sketch }
+import ./samples {
+  alder_culvert, bulging, judged_outline, line_through, off_the_spur, roof, round_alder,
+  up_the_stream,
+}
 
 test "the figures in a verdict match the ground" {
   question = ask(roof(), Point(700, 300)) else panic("the drop is fair")
@@ -44,7 +46,7 @@ test told_and_counted {
 
 // The headline, the finding and the areas.
 fn told_of(culvert: Culvert, corners: [Point]) -> (Text, Text, Text) {
-  verdict = judge_outline_sketch(outline_through(culvert, corners)) else panic("it closes")
+  verdict = judged_outline(culvert, corners)
   finding = outline_finding(culvert, verdict) else ""
   (headline(:culvert(culvert, verdict)), finding, areas(culvert, verdict))
 }
@@ -61,10 +63,6 @@ test "an outline is told what's wrong with it, where the rain runs from its ring
       )
   }
 
-  bulging =
-    round_alder[..3] + [Point(720, 470), Point(1050, 580), Point(940, 600)] + round_alder[4..]
-  off_the_spur = round_alder[..1] + [Point(380, 740)] + round_alder[1..]
-  up_the_stream = [Point(687, 803)] + round_alder[2..]
   (taken_in, left_out) =
     ("takes in ground that drains elsewhere", "leaves out ground that drains here")
   for (corners, fault, ending) in [

@@ -5,6 +5,7 @@ import ../helpers {
   trace_uphill, trace_water,
 }
 import ../rules/progress { Progress }
+import ../rules/samples { with_every_skill }
 
 with test_tabs
 
@@ -27,16 +28,8 @@ test "a right answer earns a level, and a reload keeps that and moves on to the 
 
 test "a mistake counts against the landform that she misread, and not the map's focus" {
   set_time_limit(2m)
-  skill = Skill { level: 3 }
-  (tab, question) = open_drill(Progress {
-    ..novice,
-    focus: :valley,
-    hill: skill,
-    valley: skill,
-    ridge: skill,
-    saddle: skill,
-  })
-
+  skilled = with_every_skill(Progress { ..novice, focus: :valley }, Skill { level: 3 })
+  (tab, question) = open_drill(skilled)
   expect shading_of(tab) == "opacity: 0;"
   trace_uphill(tab, question)
   tab.click("Let it rain")
@@ -142,10 +135,7 @@ test "a right pick on a map for drawing is counted but earns no level, as she's 
 
 test "a wrong pick on a map for drawing costs a level" {
   set_time_limit(2m)
-  skill = Skill { level: 1 }
-  (tab, question) =
-    open_drill(Progress { ..novice, hill: skill, valley: skill, ridge: skill, saddle: skill })
-
+  (tab, question) = open_drill(with_every_skill(novice, Skill { level: 1 }))
   tab.click("Pick the stream instead")
   tab.click(if question.stream == :alder { "Birch Creek" } else { "Alder Brook" })
   expect tab.texts(css(".score")) == ["0 of 1 right"] and tab.count(css(".earned")) == 3

@@ -7,6 +7,7 @@ import ../rules/geometry { Point }
 import ../rules/land { Stream }
 import ../rules/progress { Progress, Skill }
 import ../rules/runoff { path_from }
+import ../rules/samples { with_every_skill }
 
 with test_tabs
 
@@ -84,9 +85,7 @@ test "a misread saddle is dashed along its divide, and the next map promises mor
 
 test "the dashed saddle is the one that her line makes for, though another is nearer" {
   set_time_limit(2m)
-  owed = Skill { trouble: 2 }
-  progress = Progress { seed: 188, hill: owed, valley: owed, ridge: owed, saddle: owed }
-  (tab, question) = open_drill(progress)
+  (tab, question) = open_drill(with_every_skill(Progress { seed: 188 }, Skill { trouble: 2 }))
   ahead = Point(760, 580)
   drag_through(tab, [question.drop, ahead, question.land.courses[0].path[5]])
   tab.click("Let it rain")
