@@ -1,7 +1,9 @@
+import math { tau }
+import ./geometry { heading, steps_between }
 import ./ground { Ground }
 import ./land { Land }
 import ./question { ask }
-import ./samples { line_through, pass, roof }
+import ./samples { line_through, pass, question_of, roof, sample_round, wrong_answers }
 
 // Judges a line that starts at the drop, and gives its fault and where that was found.
 fn blame(land: Land, corners: [Point]) -> (DropFault, Point)? {
@@ -80,6 +82,70 @@ test "a line that climbs the hill beside a saddle isn't blamed on the saddle" {
   expect fault_of(pass(), [Point(540, 420), Point(470, 380)]) == :climbs_hill
 }
 
+test "a line that runs beside a saddle's divide, and never toward it, follows the ridge" {
+  expect fault_of(pass(), [Point(540, 470), Point(540, 800)]) == :follows_ridge
+}
+
+test "a line that's blamed on a saddle is shown one that it leaves on the other side from the water" {
+  set_time_limit(3m)
+  var shown = 0
+  for seed in 0..24 {
+    question = question_of(sample_round(seed))
+    for bearing in 0..72 {
+      direction = heading(tau * F64(bearing) / 72.0)
+      line = [question.drop] + steps_between(question.drop, question.drop + direction * 300.0, 5.0)
+      turn = drop_wrong_turn(question, line) else continue
+      found = misread_saddle(question, line, turn)
+      expect (found is not none) == (turn.fault == :crosses_saddle)
+      saddle = found else continue
+      water = question.path.last_where(point => point.distance(saddle.place) <= 130.0)
+        else panic("the water passes the saddle")
+      expect saddle.side_of(water) * saddle.side_of(question.drop + direction * 1000.0) < 0.0
+      shown += 1
+    }
+  }
+
+  expect shown > 100
+}
+
+// Whether a step of the line passes from one side of the saddle to the other, within 70 m of it.
+fn goes_through_dashes(line: [Point], saddle: Saddle) -> Bool {
+  for at in 1..line.size {
+    steps = [line[at - 1]] + steps_between(line[at - 1], line[at], 0.01)
+    for i in 1..steps.size {
+      changes_side = saddle.side_of(steps[i - 1]) * saddle.side_of(steps[i]) <= 0.0
+      if changes_side and steps[i].distance(saddle.place) <= 70.01 { return true }
+    }
+  }
+
+  false
+}
+
+test "a saddle is blamed only by a line that has crossed its dashes or come nearer to it" {
+  set_time_limit(3m)
+  var nearer = 0, only_crossed = 0
+  for seed in [2, 3, 7, 11, 15, 19, 23, 457] {
+    land = question_of(sample_round(seed)).land
+    for saddle in land.saddles {
+      for bearing in 0..8 {
+        question = ask(land, saddle.place + heading(tau * F64(bearing) / 8.0) * 55.0) else continue
+        for verdict in wrong_answers(question) {
+          turn = verdict.wrong_turn else panic("it's wrong")
+          blamed = misread_saddle(question, verdict.line, turn) else continue
+          if verdict.line[turn.at].distance(blamed.place) < question.drop.distance(blamed.place) {
+            nearer += 1
+          } else {
+            expect goes_through_dashes(verdict.line[..turn.at + 1], blamed)
+            only_crossed += 1
+          }
+        }
+      }
+    }
+  }
+
+  expect nearer > 100 and only_crossed > 0
+}
+
 test "a line up a knoll or past its top is blamed on the hill, and not on a ridge" {
   slope = roof().ground
   ground = Ground(101, 101, point => {
@@ -110,10 +176,6 @@ test "a line up a ridge is blamed on the ridge until it's within 150 m of the su
   expect land.summits == [Point(500, 200)]
   expect fault_of(land, [Point(535, 400), Point(530, 200)]) == :climbs_ridge
   expect fault_of(land, [Point(535, 380), Point(530, 200)]) == :climbs_hill
-}
-
-test "a line that runs beside a saddle's divide, and never toward it, follows the ridge" {
-  expect fault_of(pass(), [Point(540, 470), Point(540, 800)]) == :follows_ridge
 }
 
 test "a line with two wrong turns is blamed on whichever came first" {

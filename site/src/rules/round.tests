@@ -1,15 +1,13 @@
 import math { tau }
 import ./chance { between }
 import ./geometry { distances_along, heading, steps_between }
-import ./judge { DropWrongTurn, drop_wrong_turn, misread_saddle }
+import ./judge { DropWrongTurn, drop_wrong_turn }
 import ./land { Stream }
-import ./landforms { Saddle }
 import ./progress { Skill }
 import ./runoff { path_from }
 import ./samples { culvert_of, judged_outline, question_of, sample_round }
 import ./sketch { Sketch }
-import ./verdict { DropVerdict, judge_drop_sketch, judge_pick }
-import ./wording
+import ./verdict { judge_drop_sketch, judge_pick }
 
 test "each landform's extras go to its own part of the recipe" {
   progress = Progress { seed: 1, focus: :saddle, saddle: Skill { trouble: 2 } }
@@ -211,28 +209,6 @@ test "a misread landform is where the next drop falls, and the next map has more
     > valleys.sum(asked => asked.land.saddles.size) + 12
 }
 
-test "a line that's blamed on a saddle is shown one that it leaves on the other side from the water" {
-  set_time_limit(3m)
-  var shown = 0
-  for seed in 0..24 {
-    question = question_of(sample_round(seed))
-    for bearing in 0..72 {
-      direction = heading(tau * F64(bearing) / 72.0)
-      line = [question.drop] + steps_between(question.drop, question.drop + direction * 300.0, 5.0)
-      turn = drop_wrong_turn(question, line) else continue
-      found = misread_saddle(question, line, turn)
-      expect (found is not none) == (turn.fault == :crosses_saddle)
-      saddle = found else continue
-      water = question.path.last_where(point => point.distance(saddle.place) <= 130.0)
-        else panic("the water passes the saddle")
-      expect saddle.side_of(water) * saddle.side_of(question.drop + direction * 1000.0) < 0.0
-      shown += 1
-    }
-  }
-
-  expect shown > 100
-}
-
 test "every fifth map has a culvert, even where a pick was due, and the other thirds are picks" {
   set_time_limit(2m)
   answered = each(2, 4, 9, 11, 14)
@@ -255,72 +231,4 @@ test "every landform gets a culvert, whose divide passes when it's traced with a
   for corners in [divide, divide.reversed(), shaky, shaky.reversed()] {
     expect judged_outline(culvert, corners).wrong_turn is none
   }
-}
-
-// The verdicts against straight lines in 72 directions, and against each wrong pick.
-fn wrong_answers(question: Question) -> List<DropVerdict> {
-  var verdicts = question.land.courses.map(course => judge_pick(question, course.stream))
-  for bearing in 0..72 {
-    end = question.drop + heading(tau * F64(bearing) / 72.0) * 300.0
-    line = [question.drop] + steps_between(question.drop, end, 5.0)
-    wrong_turn = drop_wrong_turn(question, line)
-    verdicts.push(DropVerdict { task: :draw, line, reached: question.stream, wrong_turn })
-  }
-
-  verdicts.filter(verdict => verdict.wrong_turn is not none)
-}
-
-test "a verdict that doesn't blame a saddle says that a line climbs exactly if it says that it has risen" {
-  set_time_limit(3m)
-  var out_of_valleys = Set<Task>()
-  for seed in 0..24 {
-    question = question_of(sample_round(seed))
-    for verdict in wrong_answers(question) {
-      if verdict.misread() == :saddle { continue }
-      finding = wording.drop_finding(question, verdict) else panic("it's wrong")
-      said = wording.headline(:drop(question, verdict)) + finding
-      expect said.contains("climbs") == said.contains("has risen")
-      if said.contains("climbs out of a valley") { out_of_valleys.add(verdict.task) }
-    }
-  }
-
-  expect out_of_valleys.size == 2
-}
-
-// Whether a step of the line passes from one side of the saddle to the other, within 70 m of it.
-fn goes_through_dashes(line: [Point], saddle: Saddle) -> Bool {
-  for at in 1..line.size {
-    steps = [line[at - 1]] + steps_between(line[at - 1], line[at], 0.01)
-    for i in 1..steps.size {
-      changes_side = saddle.side_of(steps[i - 1]) * saddle.side_of(steps[i]) <= 0.0
-      if changes_side and steps[i].distance(saddle.place) <= 70.01 { return true }
-    }
-  }
-
-  false
-}
-
-test "a saddle is blamed only by a line that has crossed its dashes or come nearer to it" {
-  set_time_limit(3m)
-  var nearer = 0, only_crossed = 0
-  for seed in [2, 3, 7, 11, 15, 19, 23, 457] {
-    land = question_of(sample_round(seed)).land
-    for saddle in land.saddles {
-      for bearing in 0..8 {
-        question = ask(land, saddle.place + heading(tau * F64(bearing) / 8.0) * 55.0) else continue
-        for verdict in wrong_answers(question) {
-          turn = verdict.wrong_turn else panic("it's wrong")
-          blamed = misread_saddle(question, verdict.line, turn) else continue
-          if verdict.line[turn.at].distance(blamed.place) < question.drop.distance(blamed.place) {
-            nearer += 1
-          } else {
-            expect goes_through_dashes(verdict.line[..turn.at + 1], blamed)
-            only_crossed += 1
-          }
-        }
-      }
-    }
-  }
-
-  expect nearer > 100 and only_crossed > 0
 }

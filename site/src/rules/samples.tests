@@ -1,16 +1,18 @@
 // The lands, maps and answers that the tests share. The first lands are simple enough to be worked
 // out by hand.
+import math { tau }
 import ./culvert { Culvert, ask_culvert }
 import ./drainage { Drainage, site_at }
-import ./geometry { Point, steps_between }
+import ./geometry { Point, heading, steps_between }
 import ./ground { Ground }
+import ./judge { drop_wrong_turn }
 import ./land { Land }
 import ./landforms { Landform }
 import ./progress { Progress, Skill }
 import ./question { Question }
 import ./round { Round, deal }
 import ./sketch { Sketch }
-import ./verdict { OutlineVerdict, judge_outline_sketch }
+import ./verdict { DropVerdict, OutlineVerdict, judge_outline_sketch, judge_pick }
 
 // A divide runs from north to south along x = 500, with `crest` giving its height above the
 // streams. Alder Brook runs south along x = 100, and Birch Creek along x = 900.
@@ -60,6 +62,19 @@ pub fn question_of(round: Round) -> Question {
 pub fn culvert_of(round: Round) -> Culvert {
   :culvert(culvert) = round.puzzle else panic("the map has a culvert")
   culvert
+}
+
+// The verdicts against straight lines in 72 directions, and against each wrong pick.
+pub fn wrong_answers(question: Question) -> List<DropVerdict> {
+  var verdicts = question.land.courses.map(course => judge_pick(question, course.stream))
+  for bearing in 0..72 {
+    end = question.drop + heading(tau * F64(bearing) / 72.0) * 300.0
+    line = [question.drop] + steps_between(question.drop, end, 5.0)
+    wrong_turn = drop_wrong_turn(question, line)
+    verdicts.push(DropVerdict { task: :draw, line, reached: question.stream, wrong_turn })
+  }
+
+  verdicts.filter(verdict => verdict.wrong_turn is not none)
 }
 
 // The ground of seed 3's first map, on which Alder Brook has a fair culvert at (606, 861).

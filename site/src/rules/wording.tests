@@ -2,9 +2,10 @@ import ./geometry { Point }
 import ./judge { DropWrongTurn, drop_wrong_turn, wrong_stretch }
 import ./question { ask }
 import ./samples {
-  alder_culvert, bulging, judged_outline, line_through, off_the_spur, roof, round_alder,
-  up_the_stream,
+  alder_culvert, bulging, judged_outline, line_through, off_the_spur, question_of, roof,
+  round_alder, sample_round, up_the_stream, wrong_answers,
 }
+import ./verdict { Task }
 
 test "the figures in a verdict match the ground" {
   question = ask(roof(), Point(700, 300)) else panic("the drop is fair")
@@ -42,6 +43,23 @@ test told_and_counted {
   :crosses_saddle => ("Your line takes a saddle the wrong way", :saddle)
   :leaves_valley  => ("Your line leaves the valley floor", :valley)
   :cuts_across    => ("Your line cuts across the slope", :hill)
+}
+
+test "a verdict that doesn't blame a saddle says that a line climbs exactly if it says that it has risen" {
+  set_time_limit(3m)
+  var out_of_valleys = Set<Task>()
+  for seed in 0..24 {
+    question = question_of(sample_round(seed))
+    for verdict in wrong_answers(question) {
+      if verdict.misread() == :saddle { continue }
+      finding = drop_finding(question, verdict) else panic("it's wrong")
+      said = headline(:drop(question, verdict)) + finding
+      expect said.contains("climbs") == said.contains("has risen")
+      if said.contains("climbs out of a valley") { out_of_valleys.add(verdict.task) }
+    }
+  }
+
+  expect out_of_valleys.size == 2
 }
 
 // The headline, the finding and the areas.
