@@ -5,7 +5,9 @@ import ./helpers {
   along_divide, drag_through, drawn, fifth_map, map, marked, novice, open_answered, open_culvert,
   open_drill, pen_tip, practice_at, shading_of, slide_finger_through, trace_uphill, trace_water,
 }
-import ./rules/progress { Skill }
+import ./rules/geometry { Point }
+import ./rules/progress { Progress, Skill }
+import ./rules/round { deal }
 import ./rules/samples { question_of }
 
 with test_tabs
