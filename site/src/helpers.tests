@@ -30,17 +30,33 @@ pub fn open_culvert(progress: Progress) -> (BrowserTab, Culvert) {
   (open_with(progress), culvert_of(deal(progress)))
 }
 
-pub fn drag_through(tab: BrowserTab, points: [Point]) {
-  tab.point_at(map(), points[0].x, points[0].y)
+pub type Pointer = mouse | finger
+
+pub fn Pointer.land(self, tab: BrowserTab, place: Point) {
+  if self == :finger { return tab.finger_down(map(), place.x, place.y) }
+  tab.point_at(map(), place.x, place.y)
   tab.pointer_down()
-  for point in points[1..] { tab.point_at(map(), point.x, point.y) }
-  tab.pointer_up()
 }
 
-pub fn slide_finger_through(tab: BrowserTab, points: [Point]) {
-  tab.finger_down(map(), points[0].x, points[0].y)
-  for point in points[1..] { tab.finger_move(map(), point.x, point.y) }
-  tab.finger_up()
+pub fn Pointer.move(self, tab: BrowserTab, place: Point) {
+  match self {
+    :mouse => tab.point_at(map(), place.x, place.y)
+    :finger => tab.finger_move(map(), place.x, place.y)
+  }
+}
+
+pub fn Pointer.lift(self, tab: BrowserTab) {
+  match self {
+    :mouse => tab.pointer_up()
+    :finger => tab.finger_up()
+  }
+}
+
+// One whole stroke, which is a press or a tap if there's only one point.
+pub fn drag_through(tab: BrowserTab, points: [Point], pointer: Pointer = :mouse) {
+  pointer.land(tab, points[0])
+  for point in points[1..] { pointer.move(tab, point) }
+  pointer.lift(tab)
 }
 
 // A point every 30 m along the water's own path, and one a little way into the stream.
@@ -69,9 +85,9 @@ pub fn open_wrongly_picked() -> BrowserTab {
   tab
 }
 
-pub fn practice_at(tab: BrowserTab, place: Point) {
+pub fn practice_at(tab: BrowserTab, place: Point, pointer: Pointer = :mouse) {
   tab.click("Try another drop")
-  drag_through(tab, [place])
+  drag_through(tab, [place], pointer: pointer)
 }
 
 // Drags 60 m straight uphill, and from there to the water's stream.

@@ -1,8 +1,6 @@
 // How the whole page fits a small screen.
 import test_tabs { BrowserTab, css, wait }
-import ./helpers {
-  along_divide, drag_through, fifth_map, novice, open_answered, open_with, slide_finger_through,
-}
+import ./helpers { along_divide, drag_through, fifth_map, novice, open_answered, open_with }
 import ./rules/geometry { Point }
 import ./rules/round { deal }
 import ./rules/samples { culvert_of }
@@ -27,7 +25,7 @@ test "on a phone held sideways, the whole map is seen with a refusal, and with t
   window = (844, 390)
   tab.resize(window.0, window.1)
   tab.tap("Try another drop")
-  slide_finger_through(tab, [Point(606, 861)])
+  drag_through(tab, [Point(606, 861)], pointer: :finger)
   expect tab.texts(css(".task .alert")) == ["That's in Alder Brook, so choose dry ground."]
   expect out_of_sight(tab, window, [css(".board"), css(".task .alert"), css(".practice")]) == []
   tab.tap("Next map")

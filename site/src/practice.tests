@@ -3,7 +3,7 @@ import json
 import test_tabs { BrowserTab, css, open_tab }
 import ./helpers {
   along_divide, drag_through, drawn, fifth_map, map, marked, novice, open_answered, open_culvert,
-  open_drill, pen_tip, practice_at, shading_of, slide_finger_through, trace_uphill, trace_water,
+  open_drill, pen_tip, practice_at, shading_of, trace_uphill, trace_water,
 }
 import ./rules/geometry { Point }
 import ./rules/progress { Progress, Skill }
@@ -15,8 +15,9 @@ with test_tabs
 const notice = "Practice: this doesn't count"
 const prompt = "Press where the next drop should fall"
 
+// Rain from the slope runs down to its foot, which is in Cedar Run.
 const slope = Point(1100, 860)
-const in_cedar_run = Point(1241, 683)
+const foot_of_slope = Point(1241, 683)
 
 fn saved_in(tab: BrowserTab) -> Text { tab.stored(:local, "progress") else panic("it's saved") }
 
@@ -34,7 +35,7 @@ test "a drop of her own is placed on a clean map, and is judged as any other" {
   drag_through(tab, [slope])
   expect marked(tab, ".drop").distance(slope) < 1.0 and drawn(tab, ".pen-line").size == 1
   expect tab.is_visible(notice) and not tab.is_visible("Downpour")
-  drag_through(tab, [slope, in_cedar_run])
+  drag_through(tab, [slope, foot_of_slope])
   tab.click("Let it rain")
   expect tab.texts(css(".task h2")) == ["That's where the water runs"]
   expect tab.texts(css(".journey")) == ["The drop runs 210 m to Cedar Run, and falls 48 m."]
@@ -46,7 +47,7 @@ test "a practice line that climbs is ringed where it first did, and costs nothin
   tab = open_answered()
   before = saved_in(tab)
   practice_at(tab, slope)
-  drag_through(tab, [slope, Point(1054, 898), in_cedar_run])
+  drag_through(tab, [slope, Point(1054, 898), foot_of_slope])
   tab.click("Let it rain")
   expect tab.texts(css(".task h2")) == ["Your line climbs a hillside"]
   expect marked(tab, ".wrong-turn").distance(Point(1086, 872)) <= 10.0
@@ -104,8 +105,7 @@ test "on a phone, a tap places a drop to draw from, though the map was dealt for
   tab.resize(390, 800)
   tab.click(question.stream.title)
   expect not tab.overflows_horizontally(css("html"))
-  tab.click("Try another drop")
-  slide_finger_through(tab, [Point(1100, 200)])
+  practice_at(tab, Point(1100, 200), pointer: :finger)
   expect tab.texts(css(".task h2")) == ["Where does this raindrop run?"]
   expect marked(tab, ".drop").distance(Point(1100, 200)) < 5.0 and tab.is_disabled("Undo")
   tab.click("Pick the stream instead")
@@ -124,7 +124,7 @@ test "wherever she leaves off practicing, the next map is the one that would hav
     "placing" => tab.click("Try another drop")
     "drawing" => {
       practice_at(tab, slope)
-      drag_through(tab, [slope, slope.toward(in_cedar_run, 0.5)])
+      drag_through(tab, [slope, slope.toward(foot_of_slope, 0.5)])
     }
     else => for stream in ["Alder Brook", "Cedar Run", "Birch Creek"] {
       practice_at(tab, slope)
@@ -157,7 +157,7 @@ test "after a misreading, practice has the shading that was dealt, and doesn't m
   expect shading_of(tab) == "opacity: 0.3;" and tab.is_focused(map())
   drag_through(tab, [slope])
   expect shading_of(tab) == "opacity: 0.3;"
-  drag_through(tab, [slope, in_cedar_run])
+  drag_through(tab, [slope, foot_of_slope])
   tab.click("Let it rain")
   expect tab.texts(css(".task h2")) == ["That's where the water runs"]
   expect shading_of(tab) == "opacity: 1;" and saved_in(tab) == before
@@ -173,7 +173,7 @@ test "practice goes on while another tab answers the next map, and doesn't undo 
   other.click("Alder Brook")
   answered = saved_in(other)
   expect tab.has_text(css(".score"), "of 2 right") and marked(tab, ".drop").distance(slope) < 1.0
-  drag_through(tab, [slope, in_cedar_run])
+  drag_through(tab, [slope, foot_of_slope])
   tab.click("Let it rain")
   expect tab.is_visible(notice) and saved_in(tab) == answered
   tab.click("Next map")
@@ -185,7 +185,7 @@ test "a practice answer isn't saved, even if her progress is back to what the ma
   tab = open_answered()
   practice_at(tab, slope)
   tab.store(:local, "progress", json.encode(novice))
-  drag_through(tab, [slope, in_cedar_run])
+  drag_through(tab, [slope, foot_of_slope])
   tab.click("Let it rain")
   expect tab.is_visible("That's where the water runs") and saved_in(tab) == json.encode(novice)
 }

@@ -32,9 +32,7 @@ test "switching between the two ways keeps her line, and a stream can be picked 
 
   tab.click("Pick the stream instead")
   water = question.land.courses[Int(question.stream)].path[10]
-  tab.point_at(map(), water.x, water.y)
-  tab.pointer_down()
-  tab.pointer_up()
+  drag_through(tab, [water])
   expect tab.texts(css(".task h2")) == ["That's where the water runs"]
 }
 

@@ -2,11 +2,11 @@ import math { tau }
 import random
 import test_tabs { BrowserTab, css }
 import ../helpers {
-  along_water, drag_through, drawn, fifth_map, map, novice, open_answered, open_culvert, open_drill,
-  pen_tip, slide_finger_through, trace_water,
+  Pointer, along_water, drag_through, drawn, fifth_map, map, novice, open_answered, open_culvert,
+  open_drill, pen_tip, practice_at, trace_water,
 }
 import ../rules/chance { between, somewhere }
-import ../rules/geometry { heading, length_of, steps_between }
+import ../rules/geometry { Point, heading, length_of, steps_between }
 import ../rules/progress { Progress }
 import ../rules/question { ask }
 import ../rules/runoff { path_from }
@@ -55,9 +55,7 @@ test "a second finger doesn't draw, and an interrupted stroke can be carried on"
   tab.finger_move(map(), x + 80.0, y)
   tab.cancel_touch()
   expect drawn(tab, ".pen-line").all(point => point.y.is_near(y, 3.0))
-  tab.finger_down(map(), x + 80.0, y)
-  tab.finger_move(map(), x + 80.0, y + 80.0)
-  tab.finger_up()
+  drag_through(tab, [Point(x + 80.0, y), Point(x + 80.0, y + 80.0)], pointer: :finger)
   expect pen_tip(tab).distance(Point(x + 80.0, y + 80.0)) < 5.0
 }
 
@@ -121,26 +119,19 @@ test "on a phone, a tap on the stream finishes a line that stopped just short of
   path = question.path
   drag_through(tab, [question.drop, path[path.size - 14]])
   stream = path[path.size - 2].toward(path[path.size - 1], 3.0)
-  tab.finger_down(map(), stream.x, stream.y)
-  tab.finger_up()
+  drag_through(tab, [stream], pointer: :finger)
   expect tab.is_enabled("Let it rain")
 }
 
 test "once a line is begun, each press takes it to that place, however near its end that is" {
   set_time_limit(3m)
-  (width, is_finger) = each((1280, false), (390, true))
+  (width, pointer) = each((1280, Pointer.mouse), (390, Pointer.finger))
   (tab, question) = open_drill(novice)
   tab.resize(width, 800)
   drag_through(tab, [question.drop, question.path[14]])
   for turn, distance in [12.0, 20.0, 35.0, 60.0, 90.0, 120.0] {
     place = pen_tip(tab) + heading(2.5 * F64(turn)) * distance
-    if is_finger {
-      tab.finger_down(map(), place.x, place.y)
-      tab.finger_up()
-    } else {
-      drag_through(tab, [place])
-    }
-
+    drag_through(tab, [place], pointer: pointer)
     expect pen_tip(tab).distance(place) < 5.0
   }
 }
@@ -163,7 +154,7 @@ test "on a phone, a finger that lands beside the drop and then traces the water 
   (tab, question) = open_drill(Progress { seed: 2 })
   tab.resize(390, 800)
   expect question.drop.distance(Point(1261, 468)) < 1.0
-  slide_finger_through(tab, [question.drop + Point(east, 0)] + along_water(question)[2..])
+  drag_through(tab, [question.drop + Point(east, 0)] + along_water(question)[2..], pointer: :finger)
   expect tab.has_text(css(".task"), "Your line reaches Alder Brook")
   tab.click("Let it rain")
   expect tab.texts(css(".task h2")) == ["That's where the water runs"]
@@ -196,33 +187,8 @@ test "a finger that slides near the end of a line taps where it lifts, unless it
   tab.finger_move(map(), end.x + 40.0, end.y + 30.0)
   tab.cancel_touch()
   expect drawn(tab, ".pen-line") == begun
-  slide_finger_through(tab, [end + Point(0, 30), end + Point(40, 30)])
+  drag_through(tab, [end + Point(0, 30), end + Point(40, 30)], pointer: :finger)
   expect pen_tip(tab).distance(end + Point(40, 30)) < 3.0
-}
-
-table Pointer | reach_pixels: F64 {
-  mouse       | 14.0
-  finger      | 24.0
-}
-
-fn Pointer.land(self, tab: BrowserTab, place: Point) {
-  if self == :finger { return tab.finger_down(map(), place.x, place.y) }
-  tab.point_at(map(), place.x, place.y)
-  tab.pointer_down()
-}
-
-fn Pointer.move(self, tab: BrowserTab, place: Point) {
-  match self {
-    :mouse => tab.point_at(map(), place.x, place.y)
-    :finger => tab.finger_move(map(), place.x, place.y)
-  }
-}
-
-fn Pointer.lift(self, tab: BrowserTab) {
-  match self {
-    :mouse => tab.pointer_up()
-    :finger => tab.finger_up()
-  }
 }
 
 test "wherever a line is picked up, it waits within that reach, and then stays under the pointer" {
@@ -238,7 +204,8 @@ test "wherever a line is picked up, it waits within that reach, and then stays u
   tab.resize(width, 800)
   tab.set_reduced_motion(true)
   if is_zoomed { tab.click("Zoom in") }
-  pointer_reach = pointer.reach_pixels * map_size.x / tab.bounding_box(map()).width
+  reach_pixels = if pointer == :finger { 24.0 } else { 14.0 }
+  pointer_reach = reach_pixels * map_size.x / tab.bounding_box(map()).width
   var rng = random.new(width + Int(is_zoomed))
   for is_begun in [false, true] {
     if is_begun { drag_through(tab, [question.drop + Point(0, 120)]) }
@@ -274,30 +241,23 @@ test "wherever a line is picked up, it waits within that reach, and then stays u
 const near_cedar_run = Point(1217, 614)
 const in_cedar_run = Point(1269, 667)
 
-fn practice_on_phone(drop: Point) -> BrowserTab {
-  tab = open_answered()
-  tab.resize(390, 800)
-  tab.click("Try another drop")
-  slide_finger_through(tab, [drop])
-  tab
-}
-
 test "on a phone, a drop near its stream is traced by a slide to it or on down it, or by a tap" {
   set_time_limit(3m)
-  tab = practice_on_phone(near_cedar_run)
-  for place in [near_cedar_run, Point(1190, 590)] { slide_finger_through(tab, [place]) }
+  tab = open_answered()
+  tab.resize(390, 800)
+  practice_at(tab, near_cedar_run, pointer: :finger)
+  for place in [near_cedar_run, Point(1190, 590)] { drag_through(tab, [place], pointer: :finger) }
   expect tab.is_disabled("Undo")
   for stroke in [
     [near_cedar_run, in_cedar_run].list(),
     [near_cedar_run, in_cedar_run, Point(1335, 621)].list(),
     [in_cedar_run].list(),
   ] {
-    slide_finger_through(tab, stroke)
+    drag_through(tab, stroke, pointer: :finger)
     expect pen_tip(tab).distance(Point(1259, 656)) < 5.0
     tab.click("Let it rain")
     expect tab.texts(css(".task h2")) == ["That's where the water runs"]
-    tab.click("Try another drop")
-    slide_finger_through(tab, [near_cedar_run])
+    practice_at(tab, near_cedar_run, pointer: :finger)
   }
 }
 
@@ -322,13 +282,10 @@ test "a finger that traces a short run is praised, wherever beside the drop it l
   }
 
   for (drop, landing) in tries {
-    tab.click("Try another drop")
-    slide_finger_through(tab, [drop])
+    practice_at(tab, drop, pointer: :finger)
     question = ask(land, drop) else panic("it's fair")
-    slide_finger_through(
-      tab,
-      [landing] + steps_between(landing, drop, 20.0) + along_water(question),
-    )
+    stroke = [landing] + steps_between(landing, drop, 20.0) + along_water(question)
+    drag_through(tab, stroke, pointer: :finger)
     expect tab.is_enabled("Let it rain")
     tab.click("Let it rain")
     expect tab.texts(css(".task h2")) == ["That's where the water runs"]
@@ -340,7 +297,9 @@ test "a waiting line runs to a stream that the pointer enters or jumps, but not 
   (pointer, is_begun) =
     each((Pointer.finger, false), (Pointer.finger, true), (Pointer.mouse, false))
   drop = near_cedar_run.toward(in_cedar_run, if pointer == :finger { 0.5 } else { 0.65 })
-  tab = practice_on_phone(drop)
+  tab = open_answered()
+  tab.resize(390, 800)
+  practice_at(tab, drop, pointer: :finger)
   if is_begun {
     for key in ["up", "left"] { tab.press_in(map(), key) }
   }
@@ -372,7 +331,7 @@ test "an outline waits in a stream as it does on dry ground, and a tap on one do
   around = List.filled_by(36, i => start + heading(tau * F64(i) / 36.0) * 60.0)
   wet = around.first_where(place => land.stream_at(place) is not none)
     else panic("it's on a stream")
-  slide_finger_through(tab, [start + (wet - start).across(), wet])
-  slide_finger_through(tab, [wet])
+  drag_through(tab, [start + (wet - start).across(), wet], pointer: :finger)
+  drag_through(tab, [wet], pointer: :finger)
   expect tab.is_disabled("Undo")
 }
