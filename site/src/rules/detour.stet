@@ -1,6 +1,8 @@
 // Someone who picks a wrong stream has drawn no line to blame. So we find the most water-like line
 // that would have led there, and blame that.
-import ./geometry { Point, has_no_gaps, is_in_range, joins_without_a_gap, steps_between }
+import ./geometry {
+  Point, has_no_gaps, is_in_range, joins_without_a_gap, point_spacing, steps_between,
+}
 import ./ground { Ground }
 import ./land { Land, Stream }
 
@@ -76,7 +78,7 @@ fn line_to(came_from: Map<Cell, Cell>, drop: Point, goal: Cell) -> List<Point> {
 
   from = came_from.get(goal) else panic("each visited cell came from another")
   so_far: List<Point> = if from == (0, 0) { [drop] } else { line_to(came_from, drop, from) }
-  steps = steps_between(so_far[so_far.size - 1], place_of(drop, goal), 5.0)
+  steps = steps_between(so_far[so_far.size - 1], place_of(drop, goal), point_spacing)
   proof joins_without_a_gap(so_far, steps)
   so_far + steps
 }

@@ -1,7 +1,7 @@
 // The edge of the ground that drains to a site on a stream.
 import ./contours { contours_of }
 import ./drainage { Drainage, Site }
-import ./geometry { Point, steps_between }
+import ./geometry { Point, point_spacing, steps_between }
 import ./ground { Ground }
 import ./ring { hectares_in }
 
@@ -22,7 +22,7 @@ pub fn divide_of(drainage: Drainage, site: Site) -> List<Point>? {
   nearest = try List.filled_by(edge.size, i => i).min_by(i => edge[i].distance(place))
   var divide: List<Point> = [place]
   for corner in edge[nearest + 1..] + edge[..nearest] + [place] {
-    divide.append(steps_between(divide[divide.size - 1], corner, 5.0))
+    divide.append(steps_between(divide[divide.size - 1], corner, point_spacing))
   }
 
   divide

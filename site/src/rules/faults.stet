@@ -26,6 +26,15 @@ const telling_climb = 2.0
 const saddle_reach = 130.0
 const summit_reach = 150.0
 
+// These are the cosines of angles to a line's direction. It's aimed at a saddle if it points within
+// about 45° of it. Any drift toward the far side counts, up to about 73° from straight over, but a
+// line that runs along the divide takes neither side.
+const aimed_cosine = 0.7
+const drifting_cosine = 0.3
+
+// Within this many meters of a saddle, a line is on it, and needn't be aimed at its middle.
+const saddle_radius = 50.0
+
 // A line's direction is taken over this many meters, which is more than a wobble.
 const stride = 30.0
 
@@ -153,9 +162,9 @@ fn heads_over(saddle: Saddle, water: [Point], tip: Point, direction: Point) -> B
   exit = water.last_where(point => point.distance(saddle.place) <= saddle_reach) else return false
   wrong_way = saddle.spill * -saddle.side_of(exit).sign()
   is_over = (tip - saddle.place).dot(wrong_way) > 0.0
-  is_aimed_at_it = direction.dot((saddle.place - tip).unit()) > 0.7
-  direction.dot(wrong_way) > 0.3
-    and (is_over or is_aimed_at_it or tip.distance(saddle.place) < 50.0)
+  is_aimed_at_it = direction.dot((saddle.place - tip).unit()) > aimed_cosine
+  is_on_it = tip.distance(saddle.place) < saddle_radius
+  direction.dot(wrong_way) > drifting_cosine and (is_over or is_aimed_at_it or is_on_it)
 }
 
 // The position in the line of its last point that's still on the model path.

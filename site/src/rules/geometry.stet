@@ -73,6 +73,9 @@ pub fn distances_along(line: [Point]) -> List<F64> {
 
 pub fn length_of(line: [Point]) -> F64 { distances_along(line).last() else 0.0 }
 
+// A line's points are at most this far apart, so that it can't jump a ridge or a stream.
+pub const point_spacing = 5.0
+
 // Each point is within 5 m of the one before, with a millimeter allowed for rounding.
 pub spec fn has_no_gaps(line: [Point]) -> Bool {
   every at in 1..line.size { line[at].distance(line[at - 1]) <= 5.001 }

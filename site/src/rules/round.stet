@@ -51,6 +51,8 @@ pub fn deal(progress: Progress) -> Round {
 
   // Most lands are fit, and have a fair place, so this seldom takes more than a few tries.
   loop {
+    // Few lands have a fair culvert, so that map needs haste to appear within two seconds. Haste
+    // would change a drop's map, and saved progress has to go on dealing the same one.
     land = invent(edit rng, recipe_for(progress), is_hasty: has_culvert) else continue
     puzzle: Puzzle = if has_culvert {
       :culvert(place_culvert(edit rng, land, progress.focus) else continue)

@@ -15,6 +15,13 @@ import ./lettering { name_place }
 const posts_per_sample = 4
 const hectares_per_sample = 0.16
 
+// A catchment grows a little over any 30 m of its stream. If it grows by more than this factor, a
+// side valley probably joins there, and the neighboring divides wouldn't pass.
+const most_growth = 1.12
+
+// The samples lie inside the divide, so one may be as far as their spacing from a landform on it.
+const sample_reach = 40.0
+
 // A stream's name would hide a culvert that's nearer to it than this.
 const name_room = 120.0
 
@@ -78,11 +85,11 @@ fn gathered(samples: [Sample], site: Site) -> List<Point> {
   samples.filter(sample => site.gathers(sample.meeting)).map(sample => sample.place)
 }
 
-// A side valley that joins near the site shows as a jump in the number of samples.
+// This only guesses, to save time. `ask_culvert` decides.
 fn looks_fair(land: Land, samples: [Sample], site: Site, focus: Landform) -> Bool {
   above = gathered(samples, Site { ..site, at: site.at - slack })
   below = gathered(samples, Site { ..site, at: site.at + slack })
   F64(above.size) * hectares_per_sample >= least_hectares
-    and F64(below.size) <= 1.12 * F64(above.size)
-    and comes_near(land, above, focus, 40.0)
+    and F64(below.size) <= most_growth * F64(above.size)
+    and comes_near(land, above, focus, sample_reach)
 }

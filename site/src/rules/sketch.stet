@@ -1,11 +1,8 @@
 // The line that the trainee is drawing.
-import ./geometry { Point, has_no_gaps, is_in_range, steps_between }
+import ./geometry { Point, has_no_gaps, is_in_range, point_spacing, steps_between }
 import ./land { Stream }
 import ./outline { closes_at, is_closed_at }
 import ./puzzle { Puzzle }
-
-// The points are this close together, so that a quick stroke can't jump a ridge or a stream.
-const point_spacing = 5.0
 
 // It holds its puzzle, so that it can't be drawn on one map and judged on another.
 pub type Sketch {
