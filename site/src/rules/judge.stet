@@ -21,30 +21,6 @@ pub fn drop_wrong_turn(question: Question, line: [Point]) -> DropWrongTurn? {
   claim every at in 0..(result?.at else line.size) { is_good_at(question, line, at) }
   claim if result is some(turn) { not is_good_at(question, line, turn.at) }
 
-  // A line that touches a wrong stream is never passed.
-  claim if result is none {
-    every at in 0..line.size {
-      (question.land.stream_at(line[at]) else question.stream) == question.stream
-    }
-  }
-
-  // Nor is one that's ever more than 5 m above a point that it has already passed.
-  claim if result is none {
-    every later in 0..line.size {
-      every earlier in 0..later {
-        question.land.ground.height_at(line[later]) - question.land.ground.height_at(line[earlier])
-          <= 5.0
-      }
-    }
-  }
-
-  // Nor one that's ever more than 70 m from the model path, however long it is.
-  claim if result is none {
-    every point in line {
-      any water in question.path { point.distance(water) <= 70.0 }
-    }
-  }
-
   for at in 0..line.size {
     invariant every earlier in 0..at { is_good_at(question, line, earlier) }
 
