@@ -224,6 +224,7 @@ test "every landform gets a culvert, whose divide passes when it's traced with a
   (culvert, focus) = (culvert_of(round), round.focus())
   (land, divide) = (culvert.land(), culvert.divide)
   expect land.stream_at(culvert.place()) == culvert.site.stream
+  expect length_of(culvert.site.course(land)[..culvert.site.at + 1]).round() >= 30.0
   landmarks = if focus == :hill { land.summits } else { land.saddles.map(saddle => saddle.place) }
   expect focus is :ridge | :valley or landmarks.any(place => place.distance_to_any(divide) <= 30.0)
 

@@ -27,7 +27,7 @@ test "a line can be drawn in strokes, undone and cleared, and is ready only at a
   tab.click("Undo")
   expect pen_tip(tab).distance(drop + Point(60, 0)) < 3.0
   tab.click("Clear")
-  expect drawn(tab, ".pen-line").size == 1
+  expect drawn(tab, ".pen-line").size == 1 and tab.is_disabled("Undo")
 
   trace_water(tab, question)
   expect tab.is_enabled("Let it rain")
